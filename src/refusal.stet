@@ -1,0 +1,6 @@
+// Why a request was refused. The client gets "ERR", the case's name and its message.
+pub table Refusal | message: Str {
+  name_taken      | "a lemma already has that name"
+  no_lemma        | "no lemma has that name"
+  has_unknowns    | "a lemma has variables such as X, and no unknowns such as ?x"
+}

@@ -1,0 +1,40 @@
+// First-order terms, and the statements that are made of them.
+import ./syntax
+
+// The most symbols, variables and unknowns in a statement, in a substitution, or in all of a
+// derivation's open goals. Each step of a unification can double a term, so there has to be a
+// limit.
+pub const max_size = 4_000
+
+// A placeholder that unification may fill in. The generation tells apart the unknowns that come
+// from different uses of a lemma.
+pub data Unknown { name: Text, generation: Int }
+
+pub type Term =
+  | variable(Text)  // This stands for any term at all, so unification never binds it.
+  | unknown(Unknown)
+  | compound(symbol: Text, arguments: List<Term>)  // A constant has no arguments.
+
+// For all values of its variables, the conclusion holds if the premises do.
+pub data Statement { premises: List<Term>, conclusion: Term }
+
+// A statement is saved as its text, because the store can't read back a deeply nested value.
+pub Statement is StandIn {
+  fn stand_in(self) -> Text { syntax.statement_text(self) }
+
+  fn from_stand_in(take text: Text) -> Statement? {
+    syntax.parse_statement(text) catch _ { return none }
+  }
+}
+
+pub fn Term.has_unknowns(self) -> Bool {
+  match self {
+    :variable(_) => false
+    :unknown(_) => true
+    :compound(_, arguments) => arguments.any(argument => argument.has_unknowns())
+  }
+}
+
+pub fn Statement.has_unknowns(self) -> Bool {
+  @conclusion.has_unknowns() or @premises.any(premise => premise.has_unknowns())
+}
