@@ -3,4 +3,5 @@ pub table Refusal | message: Str {
   name_taken      | "a lemma already has that name"
   no_lemma        | "no lemma has that name"
   has_unknowns    | "a lemma has variables such as X, and no unknowns such as ?x"
+  too_large       | "the terms would grow too large"
 }

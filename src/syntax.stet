@@ -1,5 +1,6 @@
 // Reads and writes terms and statements, as in `le(X, ?y), le(?y, s(0)) => le(X, s(0))`.
 import scan { Scanner }
+import ./substitutions { Substitution }
 import ./terms { max_size, Statement, Term, Unknown }
 
 const max_name_bytes = 100
@@ -32,7 +33,7 @@ fn read_unknown(edit input: Scanner) -> Unknown {
   fail input.error("expected an unknown, such as ?x or ?X.1")
 }
 
-// `room` is how many more symbols may be read, so it limits the depth too.
+// `room` is how many more symbols may be read.
 fn read_term_within(edit input: Scanner, edit room: Size) -> Term {
   if room == 0 { fail input.error("there are over {max_size} symbols") }
   room -= 1
@@ -43,6 +44,7 @@ fn read_term_within(edit input: Scanner, edit room: Size) -> Term {
 
   var arguments = List<Term>()
   if input.eat_token("(") {
+    // allow(may-not-terminate): each level uses up some of `room`.
     arguments = read_terms_within(edit input, edit room)
     input.expect_token(")")
   }
@@ -76,7 +78,7 @@ pub fn parse_statement(text: Str) -> Statement {
 
 // ## Writing
 
-pub fn unknown_text(unknown: Unknown) -> Text {
+fn unknown_text(unknown: Unknown) -> Text {
   if unknown.generation == 0 { "?{unknown.name}" } else { "?{unknown.name}.{unknown.generation}" }
 }
 
@@ -98,6 +100,16 @@ fn write_terms(edit output: Text, list: [Term]) {
     if index > 0 { output.add(", ") }
     write_term(edit output, term)
   }
+}
+
+pub fn term_text(term: Term) -> Text {
+  var output = ""
+  write_term(edit output, term)
+  output
+}
+
+pub fn substitution_text(bindings: Substitution) -> Text {
+  bindings.map((unknown, value) => "{unknown_text(unknown)} = {term_text(value)}").join("; ")
 }
 
 pub fn statement_text(statement: Statement) -> Text {

@@ -27,6 +27,42 @@ pub Statement is StandIn {
   }
 }
 
+pub spec fn size_of(term: Term) -> Int {
+  claim result >= 1
+
+  match term {
+    :variable(_) | :unknown(_) => 1
+    :compound(_, arguments) => 1 + arguments.sum(argument => size_of(argument))
+  }
+}
+
+pub fn Term.size(self) -> Int {
+  claim result == size_of(self)
+
+  :compound(_, arguments) = self else return 1
+  var total = 1
+  for argument in arguments { total += argument.size() }
+  total
+}
+
+pub spec fn occurs(unknown: Unknown, term: Term) -> Bool {
+  match term {
+    :variable(_) => false
+    :unknown(other) => other == unknown
+    :compound(_, arguments) => any argument in arguments { occurs(unknown, argument) }
+  }
+}
+
+pub fn Term.contains(self, unknown: Unknown) -> Bool {
+  claim result == occurs(unknown, self)
+
+  match self {
+    :variable(_) => false
+    :unknown(other) => other == unknown
+    :compound(_, arguments) => arguments.any(argument => argument.contains(unknown))
+  }
+}
+
 pub fn Term.has_unknowns(self) -> Bool {
   match self {
     :variable(_) => false

@@ -1,0 +1,32 @@
+// Terms for the tests, written out or generated.
+import ./syntax
+import ./terms { Term, Unknown }
+
+pub fn term(text: Str) -> Term { syntax.parse_statement(text).conclusion }
+
+pub type Few = u8 where it < 3
+
+// A term with so few different names that two generated ones often unify.
+pub type Sketch =
+  | variable(Few)
+  | unknown(Few)
+  | constant(Few)
+  | unary(Sketch)
+  | binary(Sketch, Sketch)
+
+pub fn Sketch.term(self) -> Term {
+  match self {
+    :variable(n) => :variable("X{n}")
+    :unknown(n) => :unknown(Unknown { name: "u{n}", generation: 0 })
+    :constant(n) => :compound(["f", "a", "b"][n], [])
+    :unary(inner) => :compound("f", [inner.term()])
+    :binary(left, right) => :compound("f", [left.term(), right.term()])
+  }
+}
+
+// Two terms whose unifier doubles in size with each of its `count` unknowns.
+pub fn doubling_pair(count: Size) -> (Text, Text) {
+  unknowns = List.filled_by(count, i => "?x{i + 1}").join(", ")
+  pairs = List.filled_by(count, i => "g(?x{i}, ?x{i})").join(", ")
+  ("f({unknowns})", "f({pairs})")
+}

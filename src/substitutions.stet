@@ -1,0 +1,53 @@
+// Substitutions, which put terms in place of unknowns.
+import ./refusal { Refusal }
+import ./terms { size_of, Term, Unknown }
+
+pub type Substitution = Map<Unknown, Term>
+
+// Replaces every bound unknown at once.
+pub spec fn substituted(bindings: Substitution, term: Term) -> Term {
+  match term {
+    :variable(_) => term
+    :unknown(unknown) => bindings.get(unknown) else term
+    :compound(symbol, arguments) =>
+      :compound(symbol, arguments.map(argument => substituted(bindings, argument)))
+  }
+}
+
+pub spec fn unifies(bindings: Substitution, left: Term, right: Term) -> Bool {
+  substituted(bindings, left) == substituted(bindings, right)
+}
+
+pub fn use_room(edit room: Size, size: Int) {
+  if size > room { fail Refusal.too_large }
+  room -= size
+}
+
+// Takes the result's size out of `room`. It stops as soon as that runs out, so it never builds a
+// huge term.
+pub fn substitute(bindings: Substitution, term: Term, edit room: Size) -> Term {
+  claim if succeeds { result == substituted(bindings, term) }
+
+  match term {
+    :compound(symbol, arguments) => {
+      use_room(edit room, 1)
+      :compound(symbol, substitute_all(bindings, arguments, edit room))
+    }
+    :unknown(unknown) if bindings.get(unknown) is some(value) => {
+      use_room(edit room, value.size())
+      value
+    }
+    :unknown(_) | :variable(_) => {
+      use_room(edit room, 1)
+      term
+    }
+  }
+}
+
+pub fn substitute_all(bindings: Substitution, list: [Term], edit room: Size) -> List<Term> {
+  claim if succeeds { result == list.map(term => substituted(bindings, term)) }
+
+  var done = List<Term>()
+  for term in list { done.push(substitute(bindings, term, edit room)) }
+  done
+}
