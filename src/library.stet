@@ -1,12 +1,16 @@
-// The saved lemmas, which all sessions share.
+// The saved lemmas and their index, which all sessions share.
 import server/saved_state
 import server/store
 import ./refusal { Refusal }
-import ./terms { Statement }
+import ./shapes { has_shape }
+import ./terms { Statement, Term }
 
 pub data Lemma { statement: Statement }
 
-pub type Library { lemmas: store.Table<Text, Lemma> = store.Table() }
+pub type Library {
+  pub readonly lemmas: store.Table<Text, Lemma> = store.Table(),
+  index: shapes.Tree = shapes.Tree(),
+}
 
 pub Library is store.Tables
 
@@ -17,7 +21,36 @@ pub Library is saved_state.Stored {
     lemmas_are_fixed = after.lemmas.all_old_rows(before.lemmas, _ => false)
     is_kept = tx.keeps_rule("a lemma is never changed or removed", lemmas_are_fixed)
     proved require is_kept
+
+    if not tx.skips_proof {
+      proved require if before.is_indexed() { after.is_indexed() }
+    }
   }
+}
+
+// Every lemma is in the index.
+pub spec fn Library.is_indexed(self) -> Bool {
+  every name: Text {
+    if @lemmas.row(name) is some(lemma) { @index.holds(name, lemma.statement.conclusion) }
+  }
+}
+
+pub proof fn new_library_is_indexed() { claim Library {}.is_indexed() }
+
+pub fn Library.new() -> Library { Library {} }
+
+// The names, in order, of the lemmas whose conclusions may unify with the goal.
+pub fn Library.candidates(self, goal: Term) -> List<Text> {
+  claim result.is_sorted()
+  claim every name: Text {
+    if @is_indexed()
+        and @lemmas.row(name) is some(lemma)
+        and has_shape(lemma.statement.conclusion, goal) {
+      result.has(name)
+    }
+  }
+
+  @index.candidates(goal).sorted()
 }
 
 pub fn Library.lemma(self, name: Str) -> Lemma { @lemmas.get(name) else fail Refusal.no_lemma }
@@ -27,4 +60,5 @@ pub fn Library.assume(edit self, name: Str, statement: Statement) {
   if statement.has_unknowns() { fail Refusal.has_unknowns }
   if @lemmas.has(name) { fail Refusal.name_taken }
   @lemmas.insert(name, Lemma { statement })
+  @index.add(name, statement.conclusion)
 }
