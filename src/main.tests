@@ -80,3 +80,25 @@ test "a lemma that can't be saved isn't there for later requests" {
     expect send("ann", "ADD a p") == "OK"
   })
 }
+
+// ## Searching
+
+test "FIND lists the lemmas that fit, with their substitutions" {
+  with_server(() => {
+    expect send("ann", "ADD le_zero le(0, X)\nADD le_refl le(X, X)") == "OK\nOK"
+    expect send("bob", "FIND le(?n, s(?n))") == "match le_zero ?n = 0; ?X.1 = s(0)\nOK"
+    expect send("bob", "FIND le(0, 0)") == "match le_refl ?X.1 = 0\nmatch le_zero ?X.1 = 0\nOK"
+    expect send("bob", "FIND le(0, 0) from le_zero") == "match le_zero ?X.1 = 0\nOK"
+    expect send("bob", "FIND le(1, 0)") == "OK"
+  })
+}
+
+// This runs many times, with a crash, a power loss or a bad disk at each write and sync in turn.
+test "whatever fails, a lemma and its place in the index are saved together" {
+  with_server(() => {
+    reply = simulate(() => send("ann", "ADD a p(0)"))
+    was_saved = refusal("bob", "SHOW a") is none
+    expect was_saved or reply != "OK"
+    expect send("bob", "FIND p(0)") == if was_saved { "match a\nOK" } else { "OK" }
+  })
+}

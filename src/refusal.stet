@@ -4,4 +4,5 @@ pub table Refusal | message: Str {
   no_lemma        | "no lemma has that name"
   has_unknowns    | "a lemma has variables such as X, and no unknowns such as ?x"
   too_large       | "the terms would grow too large"
+  timed_out       | "the request took too long"
 }

@@ -24,6 +24,9 @@ pub fn Sketch.term(self) -> Term {
   }
 }
 
+// The same, with variables in place of unknowns.
+pub fn Sketch.lemma_term(self) -> Term { term(syntax.term_text(@term()).replace("?u", "X")) }
+
 // Two terms whose unifier doubles in size with each of its `count` unknowns.
 pub fn doubling_pair(count: Size) -> (Text, Text) {
   unknowns = List.filled_by(count, i => "?x{i + 1}").join(", ")

@@ -58,6 +58,11 @@ fn read_terms_within(edit input: Scanner, edit room: Size) -> List<Term> {
   list
 }
 
+pub fn read_term(edit input: Scanner) -> Term {
+  var room: Size = max_size
+  read_term_within(edit input, edit room)
+}
+
 pub fn read_statement(edit input: Scanner) -> Statement {
   var room: Size = max_size
   premises = read_terms_within(edit input, edit room)

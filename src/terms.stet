@@ -6,9 +6,11 @@ import ./syntax
 // limit.
 pub const max_size = 4_000
 
+pub type Generation = u64
+
 // A placeholder that unification may fill in. The generation tells apart the unknowns that come
 // from different uses of a lemma.
-pub data Unknown { name: Text, generation: Int }
+pub data Unknown { name: Text, generation: Generation }
 
 pub type Term =
   | variable(Text)  // This stands for any term at all, so unification never binds it.
@@ -73,4 +75,52 @@ pub fn Term.has_unknowns(self) -> Bool {
 
 pub fn Statement.has_unknowns(self) -> Bool {
   @conclusion.has_unknowns() or @premises.any(premise => premise.has_unknowns())
+}
+
+// ## Fresh unknowns
+
+// A lemma's term as it's used, with an unknown of this generation in place of each variable.
+pub spec fn opened(term: Term, generation: Generation) -> Term {
+  match term {
+    :variable(name) => :unknown(Unknown { name, generation })
+    :unknown(_) => term
+    :compound(symbol, arguments) =>
+      :compound(symbol, arguments.map(argument => opened(argument, generation)))
+  }
+}
+
+pub fn Term.open(self, generation: Generation) -> Term {
+  claim result == opened(self, generation)
+
+  match self {
+    :variable(name) => :unknown(Unknown { name, generation })
+    :unknown(_) => self
+    :compound(symbol, arguments) =>
+      :compound(symbol, arguments.map(argument => argument.open(generation)))
+  }
+}
+
+// A generation that's later than that of any unknown in the term.
+pub fn Term.fresh_generation(self) -> Generation {
+  claim every unknown: Unknown {
+    if occurs(unknown, self) { unknown.generation < result }
+  }
+
+  match self {
+    :variable(_) => 1
+    :unknown(unknown) => unknown.generation + 1
+    :compound(_, arguments) => fresh_generation_for(arguments)
+  }
+}
+
+pub fn fresh_generation_for(list: [Term]) -> Generation {
+  claim every term in list {
+    every unknown: Unknown {
+      if occurs(unknown, term) { unknown.generation < result }
+    }
+  }
+
+  var generation: Generation = 1
+  for term in list { generation = max(generation, term.fresh_generation()) }
+  generation
 }

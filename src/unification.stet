@@ -61,6 +61,7 @@ fn solve(edit bindings: Substitution, left: Term, right: Term) -> Bool {
 
   match (left, right) {
     (:unknown(unknown), _) if bindings.get(unknown) is some(value) =>
+      // allow(may-not-terminate): no value holds a bound unknown, so there's no cycle to follow.
       solve(edit bindings, value, right)
     (:unknown(unknown), _) => bind(edit bindings, unknown, right)
     (_, :unknown(unknown)) if bindings.get(unknown) is some(value) =>

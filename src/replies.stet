@@ -1,0 +1,26 @@
+// The text of each reply, which is any lines of data and then OK.
+import ./library { Lemma }
+import ./search { Page }
+import ./substitutions { Substitution }
+import ./syntax { statement_text, substitution_text }
+
+pub fn lemma(name: Str, found: Lemma) -> Text {
+  "lemma {name} {statement_text(found.statement)}\nOK"
+}
+
+pub fn page(results: Page) -> Text {
+  var output = ""
+  for found in results.matches {
+    output.add(match found.bindings {
+      some(bindings) => line_with("match {found.name}", bindings)
+      none => "undecided {found.name}\n"
+    })
+  }
+
+  if results.next is some(name) { output.add("more {name}\n") }
+  output + "OK"
+}
+
+fn line_with(start: Str, bindings: Substitution) -> Text {
+  if bindings.is_empty() { "{start}\n" } else { "{start} {substitution_text(bindings)}\n" }
+}

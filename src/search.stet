@@ -1,0 +1,108 @@
+// Finds the lemmas that fit a goal. The index proposes them, and unification decides.
+import ./library { Library }
+import ./shapes { has_shape }
+import ./substitutions { Substitution, unifies }
+import ./terms { Generation, opened, Term }
+import ./unification { is_resolved, unify }
+
+// A page ends once its matches and the symbols in their substitutions add up to this.
+const usual_page_size = 5_000
+
+// `bindings` is none if they grew too large to tell whether the lemma fits.
+pub data Match { name: Text, bindings: Substitution? }
+
+// `next` is the name that the following page starts from.
+pub data Page { matches: List<Match>, next: Text? }
+
+// The substitution makes the named lemma's conclusion identical to the goal.
+pub spec fn fits(
+  saved: Library,
+  name: Text,
+  goal: Term,
+  generation: Generation,
+  bindings: Substitution,
+) -> Bool {
+  saved.lemmas.row(name) is some(lemma)
+    and unifies(bindings, opened(lemma.statement.conclusion, generation), goal)
+}
+
+// Returns the matches whose names are `from` or later, in order. The lemmas' variables become
+// unknowns of `generation`, which the goal mustn't use.
+pub fn find(
+  saved: Library,
+  goal: Term,
+  generation: Generation,
+  from: Text,
+  page_size: Size = usual_page_size,
+) -> Page {
+  // Each substitution makes the conclusion and the goal identical, and binds no unknown to a term
+  // that contains it.
+  claim every found in result.matches {
+    if found.bindings is some(bindings) {
+      fits(saved, found.name, goal, generation, bindings) and is_resolved(bindings)
+    }
+  }
+
+  // If any substitution makes a lemma fit, it's on the page that covers its name.
+  claim every name: Text {
+    every solution: Substitution {
+      if saved.is_indexed() and from <= name and fits(saved, name, goal, generation, solution) {
+        (result.next is some(next) and next <= name)
+          or any found in result.matches { found.name == name }
+      }
+    }
+  } by {
+    if saved.lemmas.row(name) is some(lemma) {
+      fit_has_shape(solution, lemma.statement.conclusion, generation, goal)
+    }
+  }
+
+  var matches = List<Match>(), size = 0
+  for name in saved.candidates(goal) {
+    if name < from { continue }
+    if size >= page_size { return Page { matches, next: name } }
+    found = try_lemma(saved, name, goal, generation) else continue
+    size += found.size()
+    matches.push(found)
+  }
+
+  Page { matches, next: none }
+}
+
+fn try_lemma(saved: Library, name: Text, goal: Term, generation: Generation) -> Match? {
+  claim if result is some(found) { found.name == name }
+  claim if result?.bindings is some(bindings) {
+    fits(saved, name, goal, generation, bindings) and is_resolved(bindings)
+  }
+
+  claim every solution: Substitution {
+    if fits(saved, name, goal, generation, solution) { result is not none }
+  }
+
+  conclusion = saved.lemmas.read(name, lemma => lemma.statement.conclusion.open(generation))
+    else panic("the index has only stored lemmas")
+  bindings = unify(conclusion, goal) catch _ { return Match { name, bindings: none } }
+  Match { name, bindings: try bindings }
+}
+
+fn Match.size(self) -> Int {
+  bindings = @bindings else return 1
+  1 + bindings.map((_, value) => value.size()).sum()
+}
+
+proof fn fit_has_shape(
+  solution: Substitution,
+  conclusion: Term,
+  generation: Generation,
+  goal: Term,
+) {
+  claim if unifies(solution, opened(conclusion, generation), goal) { has_shape(conclusion, goal) }
+
+  if conclusion is :compound(_, parts)
+      and goal is :compound(_, goal_parts)
+      and unifies(solution, opened(conclusion, generation), goal) {
+    prove every i in 0..parts.size { has_shape(parts[i], goal_parts[i]) } by {
+      fit_has_shape(solution, parts[i], generation, goal_parts[i])
+    }
+  }
+}

@@ -1,0 +1,48 @@
+import ./replies
+import ./samples { Sketch }
+import ./syntax
+import ./terms { Statement }
+
+fn reply(statement: Str, goal_text: Str) -> Text {
+  var saved = Library()
+  saved.assume("a", syntax.parse_statement(statement))
+  goal = samples.term(goal_text)
+  replies.page(find(saved, goal, goal.fresh_generation(), ""))
+}
+
+// The index proposes this lemma, and the occurs check turns it down.
+expect reply("eq(X, X)", "eq(?n, s(?n))") == "OK"
+
+// A lemma's variables are kept apart from the goal's variables and unknowns of the same name.
+expect reply("p(X)", "p(s(X))") == "match a ?X.1 = s(X)\nOK"
+expect reply("p(X)", "p(s(?X.1))") == "match a ?X.2 = s(?X.1)\nOK"
+
+test "a lemma whose substitution is too large is reported, and not dropped" {
+  (left, right) = samples.doubling_pair(50)
+  expect reply("eq(X, X)", "eq({left}, {right})") == "undecided a\nOK"
+}
+
+test "the pages together are just what a full scan finds" (
+  conclusions: List<Sketch>,
+  sketch: Sketch,
+  extra_size: samples.Few,
+) {
+  var saved = Library()
+  for at, conclusion in conclusions {
+    saved.assume("lemma{at}", Statement { premises: [], conclusion: conclusion.lemma_term() })
+  }
+
+  goal = sketch.term()
+  scanned = saved.lemmas.all().to_list().filter_map(((name, lemma)) => {
+    some(Match { name, bindings: try unify(lemma.statement.conclusion.open(1), goal) })
+  })
+
+  var paged = List<Match>(), next: Text? = ""
+  while next is some(from) {
+    page = find(saved, goal, 1, from, page_size: 1 + extra_size)
+    paged.extend(page.matches)
+    next = page.next
+  }
+
+  expect paged == scanned
+}
