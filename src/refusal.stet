@@ -3,6 +3,9 @@ pub table Refusal | message: Str {
   name_taken      | "a lemma already has that name"
   no_lemma        | "no lemma has that name"
   has_unknowns    | "a lemma has variables such as X, and no unknowns such as ?x"
+  no_goal         | "there's no such open goal"
+  no_hypothesis   | "there's no such hypothesis"
+  no_fit          | "that doesn't unify with the goal"
   too_large       | "the terms would grow too large"
   timed_out       | "the request took too long"
 }

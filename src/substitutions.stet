@@ -1,6 +1,6 @@
 // Substitutions, which put terms in place of unknowns.
 import ./refusal { Refusal }
-import ./terms { size_of, Term, Unknown }
+import ./terms { max_size, Statement, Term, Unknown }
 
 pub type Substitution = Map<Unknown, Term>
 
@@ -11,6 +11,13 @@ pub spec fn substituted(bindings: Substitution, term: Term) -> Term {
     :unknown(unknown) => bindings.get(unknown) else term
     :compound(symbol, arguments) =>
       :compound(symbol, arguments.map(argument => substituted(bindings, argument)))
+  }
+}
+
+pub spec fn substituted_statement(bindings: Substitution, statement: Statement) -> Statement {
+  Statement {
+    premises: statement.premises.map(premise => substituted(bindings, premise)),
+    conclusion: substituted(bindings, statement.conclusion),
   }
 }
 
@@ -50,4 +57,14 @@ pub fn substitute_all(bindings: Substitution, list: [Term], edit room: Size) -> 
   var done = List<Term>()
   for term in list { done.push(substitute(bindings, term, edit room)) }
   done
+}
+
+pub fn substitute_statement(bindings: Substitution, statement: Statement) -> Statement {
+  claim if succeeds { result == substituted_statement(bindings, statement) }
+
+  var room: Size = max_size
+  Statement {
+    premises: substitute_all(bindings, statement.premises, edit room),
+    conclusion: substitute(bindings, statement.conclusion, edit room),
+  }
 }

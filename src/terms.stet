@@ -100,6 +100,22 @@ pub fn Term.open(self, generation: Generation) -> Term {
   }
 }
 
+pub spec fn opened_statement(statement: Statement, generation: Generation) -> Statement {
+  Statement {
+    premises: statement.premises.map(premise => opened(premise, generation)),
+    conclusion: opened(statement.conclusion, generation),
+  }
+}
+
+pub fn Statement.open(self, generation: Generation) -> Statement {
+  claim result == opened_statement(self, generation)
+
+  Statement {
+    premises: @premises.map(premise => premise.open(generation)),
+    conclusion: @conclusion.open(generation),
+  }
+}
+
 // A generation that's later than that of any unknown in the term.
 pub fn Term.fresh_generation(self) -> Generation {
   claim every unknown: Unknown {

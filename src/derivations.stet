@@ -1,0 +1,115 @@
+// Backward proof. A derivation starts with one goal, and each step replaces a goal with others.
+part proofs/derivations
+
+import ./refusal { Refusal }
+import ./substitutions {
+  substitute_all, substitute_statement, substituted, substituted_statement, Substitution, unifies,
+}
+import ./terms { Generation, max_size, opened, opened_statement, Statement, Term }
+import ./unification { is_resolved, unify }
+
+// Steps fill in the statement's unknowns as they do the goals'. Its premises are the hypotheses.
+pub type Derivation {
+  pub readonly statement: Statement,
+  pub readonly goals: List<Term>,
+  pub readonly history: ProofOnly<List<Move>>,
+}
+  // The conclusion follows from the hypotheses and the open goals, by the lemmas that were applied.
+  claim follows(@statement.conclusion, @statement.premises + @goals, inferences(@history))
+
+// A step applies at most one lemma, and then a substitution to everything.
+pub spec data Move { lemma: Statement?, bindings: Substitution }
+
+// The instance of each applied lemma that the derivation has come to use, from first to last.
+pub spec fn inferences(history: [Move]) -> [Statement] {
+  move = history.last() else return []
+  earlier = inferences(history[..history.size - 1])
+  all = if move.lemma is some(lemma) { earlier + [lemma] } else { earlier }
+  all.map(inference => substituted_statement(move.bindings, inference))
+}
+
+// Read from last to first, each inference needs only what's known by then, and they reach `term`.
+pub spec fn follows(term: Term, known: [Term], chain: [Statement]) -> Bool {
+  inference = chain.last() else return known.has(term)
+  (every premise in inference.premises { known.has(premise) })
+    and follows(term, known + [inference.conclusion], chain[..chain.size - 1])
+}
+
+pub fn Derivation.new(statement: Statement) -> Derivation {
+  claim result.statement == statement and result.goals == [statement.conclusion]
+  claim result.history.is_empty()
+
+  Derivation { statement, goals: [statement.conclusion], history: proof_only([]) }
+}
+
+pub fn Derivation.goal(self, at: Int) -> Term { @goals.get(at) else fail Refusal.no_goal }
+
+// The generation that the next lemma's variables get, which no unknown here has.
+pub fn Derivation.fresh_generation(self) -> Generation {
+  terms.fresh_generation_for(@statement.premises + [@statement.conclusion] + @goals)
+}
+
+pub fn Derivation.size(self) -> Int {
+  @statement.conclusion.size()
+    + @statement.premises.sum(term => term.size())
+    + @goals.sum(term => term.size())
+}
+
+// ## Steps
+
+pub data Step { bindings: Substitution, after: Derivation }
+
+// Replaces the goal at `at` with the lemma's premises.
+pub fn Derivation.apply(self, lemma: Statement, at: Int) -> Step {
+  claim if succeeds {
+    @resolves(opened_statement(lemma, @fresh_generation()), at, result)
+      and @records(opened_statement(lemma, @fresh_generation()), result)
+  }
+
+  rule = lemma.open(@fresh_generation())
+  @resolve(rule, at, is_lemma: true)
+}
+
+// Closes the goal at `at` with one of the hypotheses.
+pub fn Derivation.use_hypothesis(self, hypothesis_at: Int, at: Int) -> Step {
+  claim if succeeds {
+    @statement.premises.get(hypothesis_at) is some(used)
+      and @resolves(Statement { premises: [], conclusion: used }, at, result)
+      and @records(none, result)
+  }
+
+  hypothesis = @statement.premises.get(hypothesis_at) else fail Refusal.no_hypothesis
+  @resolve(Statement { premises: [], conclusion: hypothesis }, at, is_lemma: false)
+}
+
+// The step's substitution makes the rule's conclusion and the goal identical. The rule's premises
+// take that goal's place, and the substitution is made everywhere.
+pub spec fn Derivation.resolves(self, rule: Statement, at: Int, step: Step) -> Bool {
+  0 <= at < @goals.size
+    and unifies(step.bindings, rule.conclusion, @goals[at])
+    and is_resolved(step.bindings)
+    and step.after.statement == substituted_statement(step.bindings, @statement)
+    and step.after.goals == (@goals[..at] + rule.premises + @goals[at + 1..]).map(
+      goal => substituted(step.bindings, goal)
+    )
+}
+
+pub spec fn Derivation.records(self, lemma: Statement?, step: Step) -> Bool {
+  identical(step.after.history, @history + [Move { lemma, bindings: step.bindings }])
+}
+
+fn Derivation.resolve(self, rule: Statement, at: Int, is_lemma: Bool) -> Step {
+  proved require is_lemma or @statement.premises.has(rule.conclusion)
+  claim if succeeds {
+    @resolves(rule, at, result) and @records(if is_lemma { rule } else { none }, result)
+  }
+
+  bindings = unify(rule.conclusion, @goal(at)) else fail Refusal.no_fit
+  statement = substitute_statement(bindings, @statement)
+  var room: Size = max_size
+  goals = substitute_all(bindings, @goals[..at] + rule.premises + @goals[at + 1..], edit room)
+
+  spec move = Move { lemma: if is_lemma { rule } else { none }, bindings }
+  proof step_is_sound(self, rule, at, move, statement, goals)
+  Step { bindings, after: Derivation { statement, goals, history: proof_only(@history + [move]) } }
+}

@@ -1,0 +1,72 @@
+// Why each step leaves the conclusion following from the hypotheses and the open goals.
+part of derivations
+
+proof fn follows_after_substitution(
+  bindings: Substitution,
+  term: Term,
+  known: [Term],
+  known_after: [Term],
+  chain: [Statement],
+) {
+  require follows(term, known, chain)
+  require every fact in known { known_after.has(substituted(bindings, fact)) }
+
+  spec chain_after = chain.map(inference => substituted_statement(bindings, inference))
+  claim follows(substituted(bindings, term), known_after, chain_after)
+
+  if chain.last() is some(last) {
+    earlier = chain[..chain.size - 1]
+    prove chain_after[..chain.size - 1]
+      == earlier.map(inference => substituted_statement(bindings, inference))
+    follows_after_substitution(
+      bindings,
+      term,
+      known + [last.conclusion],
+      known_after + [substituted(bindings, last.conclusion)],
+      earlier,
+    )
+  }
+}
+
+proof fn step_is_sound(
+  before: Derivation,
+  rule: Statement,
+  at: Int,
+  move: Move,
+  statement: Statement,
+  goals: [Term],
+) {
+  require 0 <= at < before.goals.size and unifies(move.bindings, rule.conclusion, before.goals[at])
+  require move.lemma == rule
+    or (move.lemma is none and before.statement.premises.has(rule.conclusion))
+  require statement == substituted_statement(move.bindings, before.statement)
+  require goals == (before.goals[..at] + rule.premises + before.goals[at + 1..]).map(
+    goal => substituted(move.bindings, goal)
+  )
+  claim follows(
+    statement.conclusion,
+    statement.premises + goals,
+    inferences(before.history + [move]),
+  )
+
+  known = statement.premises + goals
+  closed_goal = substituted(move.bindings, rule.conclusion)
+  chain =
+    inferences(before.history).map(inference => substituted_statement(move.bindings, inference))
+  prove (before.history + [move])[..before.history.size] == before.history
+  prove every premise in before.statement.premises {
+    known.has(substituted(move.bindings, premise))
+  }
+
+  prove every premise in rule.premises { known.has(substituted(move.bindings, premise)) }
+  prove every i, goal in before.goals { i == at or known.has(substituted(move.bindings, goal)) }
+  prove inferences(before.history + [move])
+    == if move.lemma is none { chain } else { chain + [substituted_statement(move.bindings, rule)] }
+  follows_after_substitution(
+    move.bindings,
+    before.statement.conclusion,
+    before.statement.premises + before.goals,
+    if move.lemma is none { known } else { known + [closed_goal] },
+    inferences(before.history),
+  )
+}
