@@ -2,17 +2,19 @@
 import cores
 import tasks
 import server/rules
+import ./derivations { Step }
 import ./library { database }
-import ./protocol { Request }
+import ./protocol { Request, SessionRequest }
 import ./refusal { Refusal }
 import ./replies
 import ./search
+import ./sessions { Session }
 import ./terms { Generation, Term }
 
 const max_work_time = 30s
 
 // Returns the reply, without its last newline.
-pub fn run(request: Request) -> Text {
+pub fn run(edit session: Session?, request: Request) -> Text {
   match request {
     :add(name, statement) => {
       database.change(rules.no_caller(), (saved, _) => saved.assume(name, statement))
@@ -20,7 +22,39 @@ pub fn run(request: Request) -> Text {
     }
     :show(name) => replies.lemma(name, database.state().lemma(name))
     :find(goal, from) => find(goal, goal.fresh_generation(), from)
+    :goal(statement) => {
+      started = Session(statement)
+      session = started
+      replies.progress(started)
+    }
+    :in_session(inner) => {
+      edit started = session else fail Refusal.no_session
+      run_in_session(edit started, inner)
+    }
   }
+}
+
+fn run_in_session(edit session: Session, request: SessionRequest) -> Text {
+  derivation = session.current()
+  match request {
+    :goals => replies.progress(session)
+    :search(at, from) => find(derivation.goal(at), derivation.fresh_generation(), from)
+    :apply(name, at) => {
+      lemma = database.state().lemma(name)
+      advance(edit session, take_turns(() => derivation.apply(lemma.statement, at)))
+    }
+    :use(hypothesis_at, at) =>
+      advance(edit session, take_turns(() => derivation.use_hypothesis(hypothesis_at, at)))
+    :back(to) => {
+      session.go_back(to else (session.steps() - 1))
+      replies.progress(session)
+    }
+  }
+}
+
+fn advance(edit session: Session, step: Step) -> Text {
+  session.advance(step.after)
+  replies.step(step.bindings, session)
 }
 
 fn find(goal: Term, generation: Generation, from: Text) -> Text {

@@ -102,3 +102,65 @@ test "whatever fails, a lemma and its place in the index are saved together" {
     expect send("bob", "FIND p(0)") == if was_saved { "match a\nOK" } else { "OK" }
   })
 }
+
+// ## Sessions
+
+fn add_order_lemmas() {
+  expect send("setup", "ADD le_succ le(N, s(N))") == "OK"
+  expect send("setup", "ADD le_trans le(X, Y), le(Y, Z) => le(X, Z)") == "OK"
+}
+
+test "a session searches, applies, and backs out of a dead end" {
+  with_server(() => {
+    add_order_lemmas()
+    stated = send("ann", "GOAL le(A, B) => le(A, s(B))")
+    expect stated == "savepoint 0 le(A, B) => le(A, s(B))\ngoal 1 le(A, s(B))\nOK"
+    expect send("ann", "SEARCH") == "match le_trans ?X.1 = A; ?Z.1 = s(B)\nOK"
+
+    split = "savepoint 1 le(A, B) => le(A, s(B))\ngoal 1 le(A, ?Y.1)\ngoal 2 le(?Y.1, s(B))\nOK"
+    expect send("ann", "APPLY le_trans") == "unifier ?X.1 = A; ?Z.1 = s(B)\n{split}"
+    expect send("ann", "SEARCH 2 FROM le_t") == "match le_trans ?X.2 = ?Y.1; ?Z.2 = s(B)\nOK"
+    expect send("ann", "APPLY le_succ").ends_with("\ngoal 1 le(s(A), s(B))\nOK")
+    expect send("ann", "BACK") == split
+
+    expect send("ann", "APPLY le_succ 2").ends_with("\ngoal 1 le(A, B)\nOK")
+    expect send("ann", "USE 1") == "unifier\nsavepoint 3 le(A, B) => le(A, s(B))\nOK"
+    expect send("ann", "BACK 0") == stated
+    expect refusal("ann", "BACK") == "no_savepoint"
+  })
+}
+
+test "a request that's refused leaves the session as it was" {
+  with_server(() => {
+    add_order_lemmas()
+    stated = send("ann", "GOAL p => le(A, B)")
+    refusals: List<(Text, Text)> = [
+      ("APPLY le_succ", "no_fit"),
+      ("APPLY nothing", "no_lemma"),
+      ("APPLY le_trans 0", "no_goal"),
+      ("SEARCH 2", "no_goal"),
+      ("USE 1", "no_fit"),
+      ("USE 2", "no_hypothesis"),
+      ("USE", "syntax"),
+      ("BACK 1", "no_savepoint"),
+      ("BACK -1", "syntax"),
+      ("BACK 9223372036854775807", "no_savepoint"),
+      ("BACK 9223372036854775808", "syntax"),
+      ("GOAL p(", "syntax"),
+    ]
+    for (request, word) in refusals {
+      expect refusal("ann", request) == word
+      expect send("ann", "GOALS") == stated
+    }
+  })
+}
+
+test "each connection has its own session, which sees lemmas that were added since it began" {
+  with_server(() => {
+    _ = send("ann", "GOAL p")
+    expect refusal("bob", "GOALS") == "no_session"
+    expect send("ann", "SEARCH") == "OK"
+    expect send("bob", "ADD a p") == "OK"
+    expect send("ann", "SEARCH") == "match a\nOK"
+  })
+}

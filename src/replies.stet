@@ -1,8 +1,9 @@
 // The text of each reply, which is any lines of data and then OK.
 import ./library { Lemma }
 import ./search { Page }
+import ./sessions { Session }
 import ./substitutions { Substitution }
-import ./syntax { statement_text, substitution_text }
+import ./syntax { statement_text, substitution_text, term_text }
 
 pub fn lemma(name: Str, found: Lemma) -> Text {
   "lemma {name} {statement_text(found.statement)}\nOK"
@@ -19,6 +20,17 @@ pub fn page(results: Page) -> Text {
 
   if results.next is some(name) { output.add("more {name}\n") }
   output + "OK"
+}
+
+pub fn progress(session: Session) -> Text {
+  derivation = session.current()
+  var output = "savepoint {session.steps()} {statement_text(derivation.statement)}\n"
+  for at, goal in derivation.goals { output.add("goal {at + 1} {term_text(goal)}\n") }
+  output + "OK"
+}
+
+pub fn step(bindings: Substitution, session: Session) -> Text {
+  line_with("unifier", bindings) + progress(session)
 }
 
 fn line_with(start: Str, bindings: Substitution) -> Text {

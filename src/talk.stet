@@ -6,23 +6,28 @@ import server/listener
 import ./commands
 import ./protocol { UnknownCommand }
 import ./refusal { Refusal }
+import ./sessions { Session }
 
 // The largest statement fits in this, even if every name in it is as long as a name can be.
 const max_line_bytes = 512 << 10
 
 pub const options: listener.Options = listener.Options {
+  idle_timeout: 8h,  // A derivation ends with its connection, and people stop to think.
   request_read_timeout: 1m,
   shutdown_timeout: 4s,
   files_per_connection: 0,
+  // This is generous for most sessions, though the largest take more.
+  memory_per_connection: 1 << 20,
 }
 
 pub fn handle_connection(edit connection: listener.Connection) {
+  var session: Session? = none
   loop {
     connection.mark_idle()  // A shutdown doesn't wait for a connection that is between requests.
     line = connection.read_line(max_line_bytes).utf8_lossy()
     if line.is_blank() { continue }
 
-    reply = commands.run(protocol.parse(line)) catch e {
+    reply = commands.run(edit session, protocol.parse(line)) catch e {
       match e {
         // The client may be speaking another protocol, so its later lines mustn't run as commands.
         UnknownCommand(_) => return connection.send("ERR unknown there's no such command\n")

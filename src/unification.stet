@@ -54,6 +54,7 @@ spec fn adds_equation(
 }
 
 // Extends the bindings so that they unify the terms, or returns false if nothing can.
+// allow(may-not-terminate): no value holds a bound unknown, so there's no cycle to follow.
 fn solve(edit bindings: Substitution, left: Term, right: Term) -> Bool {
   proved require is_resolved(bindings)
   claim if succeeds { is_resolved(bindings) }
@@ -61,7 +62,6 @@ fn solve(edit bindings: Substitution, left: Term, right: Term) -> Bool {
 
   match (left, right) {
     (:unknown(unknown), _) if bindings.get(unknown) is some(value) =>
-      // allow(may-not-terminate): no value holds a bound unknown, so there's no cycle to follow.
       solve(edit bindings, value, right)
     (:unknown(unknown), _) => bind(edit bindings, unknown, right)
     (_, :unknown(unknown)) if bindings.get(unknown) is some(value) =>

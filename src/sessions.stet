@@ -1,0 +1,48 @@
+// One client's attempt at a proof, with a savepoint for each step.
+import ./derivations { Derivation }
+import ./refusal { Refusal }
+import ./terms { Statement }
+
+// The most symbols in all of a session's savepoints, which limits its memory.
+const max_total_size = 250_000
+
+// `total_size` counts this derivation and those of the earlier savepoints.
+pub data Savepoint { derivation: Derivation, total_size: Int }
+
+// Savepoint n has the derivation as it was after n steps.
+pub type Session { pub readonly savepoints: List<Savepoint> } where not savepoints.is_empty()
+
+pub fn Session.new(statement: Statement) -> Session {
+  derivation = Derivation(statement)
+  Session { savepoints: [Savepoint { total_size: derivation.size(), derivation }] }
+}
+
+pub fn Session.steps(self) -> Size { @savepoints.size - 1 }
+
+pub fn Session.current(self) -> read Derivation { @savepoints[@steps()].derivation }
+
+pub fn Session.advance(edit self, derivation: Derivation) {
+  // A step leaves the earlier savepoints alone, and one that's refused changes nothing.
+  claim if succeeds {
+    @current() == derivation and @savepoints[..@steps()] == old @savepoints
+  }
+
+  claim if fails { self == old self }
+
+  total_size = @savepoints[@steps()].total_size + derivation.size()
+  if total_size > max_total_size { fail Refusal.too_many_steps }
+  @savepoints.push(Savepoint { derivation, total_size })
+}
+
+pub fn Session.go_back(edit self, to: Int) {
+  // Going back restores that savepoint exactly, and drops only the later ones.
+  claim succeeds == (0 <= to < old @savepoints.size)
+  claim if succeeds {
+    @current() == (old @savepoints)[to].derivation and @savepoints == (old @savepoints)[..to + 1]
+  }
+
+  claim if fails { self == old self }
+
+  if not (0 <= to <= @steps()) { fail Refusal.no_savepoint }
+  @savepoints.truncate(to + 1)
+}

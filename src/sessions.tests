@@ -1,0 +1,12 @@
+import ./syntax { parse_statement }
+
+test "a session's memory is limited, and going back frees it" {
+  // With its goal, each savepoint has 5,000 symbols.
+  var session = Session(parse_statement("p(a" + ", a".repeat(2_498) + ")"))
+  for _ in 0..49 { session.advance(session.current()) }
+  expect session.advance(session.current()) fails :too_many_steps
+
+  session.go_back(48)
+  session.advance(session.current())
+  expect session.steps() == 49
+}
