@@ -2,7 +2,7 @@
 import cores
 import tasks
 import server/rules
-import ./derivations { Step }
+import server/saved_state
 import ./library { database }
 import ./protocol { Request, SessionRequest }
 import ./refusal { Refusal }
@@ -41,20 +41,31 @@ fn run_in_session(edit session: Session, request: SessionRequest) -> Text {
     :search(at, from) => find(derivation.goal(at), derivation.fresh_generation(), from)
     :apply(name, at) => {
       lemma = database.state().lemma(name)
-      advance(edit session, take_turns(() => derivation.apply(lemma.statement, at)))
+      step = take_turns(() => derivation.apply(lemma.statement, at))
+      session.advance(step.after, lemma: name)
+      replies.step(step.bindings, session)
     }
-    :use(hypothesis_at, at) =>
-      advance(edit session, take_turns(() => derivation.use_hypothesis(hypothesis_at, at)))
+    :use(hypothesis_at, at) => {
+      step = take_turns(() => derivation.use_hypothesis(hypothesis_at, at))
+      session.advance(step.after)
+      replies.step(step.bindings, session)
+    }
     :back(to) => {
       session.go_back(to else (session.steps() - 1))
       replies.progress(session)
     }
+    :commit(name) => commit(session, name)
   }
 }
 
-fn advance(edit session: Session, step: Step) -> Text {
-  session.advance(step.after)
-  replies.step(step.bindings, session)
+fn commit(session: Session, name: Text) -> Text {
+  // Nothing is saved while the session has an open goal.
+  claim if not session.current().goals.is_empty() { saved_state.Database.change never called }
+
+  theorem = session.current().finish()
+  lemmas_used = session.lemmas_used()
+  database.change(rules.no_caller(), (saved, _) => saved.commit(name, theorem, lemmas_used))
+  replies.lemma(name, database.state().lemma(name))
 }
 
 fn find(goal: Term, generation: Generation, from: Text) -> Text {

@@ -1,6 +1,7 @@
 // Backward proof. A derivation starts with one goal, and each step replaces a goal with others.
 part proofs/derivations
 
+import ./generalization
 import ./refusal { Refusal }
 import ./substitutions {
   substitute_all, substitute_statement, substituted, substituted_statement, Substitution, unifies,
@@ -112,4 +113,39 @@ fn Derivation.resolve(self, rule: Statement, at: Int, is_lemma: Bool) -> Step {
   spec move = Move { lemma: if is_lemma { rule } else { none }, bindings }
   proof step_is_sound(self, rule, at, move, statement, goals)
   Step { bindings, after: Derivation { statement, goals, history: proof_only(@history + [move]) } }
+}
+
+// ## Finishing
+
+// Only `finish` makes one of these, and the library marks nothing else as proved.
+pub type Theorem { pub readonly statement: Statement, pub readonly history: ProofOnly<List<Move>> }
+  // The conclusion follows from the premises alone, by the lemmas that were applied.
+  claim follows(@statement.conclusion, @statement.premises, inferences(@history))
+
+pub fn Derivation.finish(self) -> Theorem {
+  // A derivation with open goals never gives a theorem.
+  claim if not @goals.is_empty() { fails :open_goals }
+
+  // The theorem is the derivation's own statement, with its unknowns renamed, and no lemma is
+  // added.
+  spec renaming = generalization.bindings_for(@statement)
+  claim if succeeds {
+    result.statement == substituted_statement(renaming, @statement)
+      and identical(result.history, @history + [Move { lemma: none, bindings: renaming }])
+  }
+
+  if not @goals.is_empty() { fail Refusal.open_goals }
+  bindings = generalization.bindings_for(@statement)
+  statement = substitute_statement(bindings, @statement)
+
+  spec history = @history + [Move { lemma: none, bindings }]
+  prove identical(history[..@history.size], @history)
+  proof follows_after_substitution(
+    bindings,
+    @statement.conclusion,
+    @statement.premises + @goals,
+    statement.premises,
+    inferences(@history),
+  )
+  Theorem { statement, history: proof_only(history) }
 }

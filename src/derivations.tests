@@ -41,3 +41,11 @@ test "goals that double at each step are refused in the end" {
   for _ in 0..10 { derivation = derivation.by("p(f(X, X)) => p(X)") }
   expect derivation.by("p(f(X, X)) => p(X)") fails :too_large
 }
+
+expect start("p").finish() fails :open_goals
+expect start("p").by("q, r => p").by("q").finish() fails :open_goals
+
+test "the unknowns that are left become variables that the statement doesn't have yet" {
+  theorem = start("q(?b) => p(V1, ?a, ?b, ?a)").by("p(W, X, Y, Z)").finish()
+  expect statement_text(theorem.statement) == "q(V2) => p(V1, V3, V2, V3)"
+}

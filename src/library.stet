@@ -1,11 +1,14 @@
 // The saved lemmas and their index, which all sessions share.
 import server/saved_state
 import server/store
+import ./derivations { Theorem }
 import ./refusal { Refusal }
 import ./shapes { has_shape }
 import ./terms { Statement, Term }
 
-pub data Lemma { statement: Statement }
+pub type Origin = assumed | proved(lemmas_used: List<Text>)
+
+pub data Lemma { statement: Statement, origin: Origin }
 
 pub type Library {
   pub readonly lemmas: store.Table<Text, Lemma> = store.Table(),
@@ -57,8 +60,20 @@ pub fn Library.lemma(self, name: Str) -> Lemma { @lemmas.get(name) else fail Ref
 
 // Stores a lemma on its author's word.
 pub fn Library.assume(edit self, name: Str, statement: Statement) {
-  if statement.has_unknowns() { fail Refusal.has_unknowns }
+  claim if succeeds { @lemmas.row(name) == Lemma { statement, origin: :assumed } }
+
+  @insert(name, Lemma { statement, origin: :assumed })
+}
+
+pub fn Library.commit(edit self, name: Str, theorem: Theorem, lemmas_used: List<Text>) {
+  claim if succeeds { @lemmas.row(name)?.statement == theorem.statement }
+
+  @insert(name, Lemma { statement: theorem.statement, origin: :proved(lemmas_used) })
+}
+
+fn Library.insert(edit self, name: Str, lemma: Lemma) {
+  if lemma.statement.has_unknowns() { fail Refusal.has_unknowns }
   if @lemmas.has(name) { fail Refusal.name_taken }
-  @lemmas.insert(name, Lemma { statement })
-  @index.add(name, statement.conclusion)
+  @lemmas.insert(name, lemma)
+  @index.add(name, lemma.statement.conclusion)
 }

@@ -57,7 +57,7 @@ test "lemmas are shared, can't be replaced, and survive a power failure" {
 
     power_loss()
     start([])
-    expect send("cy", "SHOW le_step") == "lemma le_step le(X, Y) => le(X, s(Y))\nOK"
+    expect send("cy", "SHOW le_step") == "lemma le_step le(X, Y) => le(X, s(Y))\nassumed\nOK"
     expect refusal("cy", "SHOW vague") == "no_lemma"
   })
 }
@@ -66,7 +66,8 @@ test "when clients store lemmas of one name at once, the one who is told OK has 
   with_server(() => {
     replies = simulate(only: [], () => tasks.map_index(3, i => send("client-{i}", "ADD a p({i})")))
     expect replies.count(reply => reply.starts_with("ERR name_taken")) == 2
-    expect replies.find("OK") is some(winner) and send("ann", "SHOW a") == "lemma a p({winner})\nOK"
+    expect replies.find("OK") is some(winner)
+      and send("ann", "SHOW a") == "lemma a p({winner})\nassumed\nOK"
   })
 }
 
@@ -162,5 +163,69 @@ test "each connection has its own session, which sees lemmas that were added sin
     expect send("ann", "SEARCH") == "OK"
     expect send("bob", "ADD a p") == "OK"
     expect send("ann", "SEARCH") == "match a\nOK"
+  })
+}
+
+// ## Committing
+
+fn send_all(connection: Str, requests: [Str]) {
+  for request in requests { expect send(connection, request).ends_with("OK") }
+}
+
+fn derive_le_step(connection: Str) {
+  send_all(connection, ["GOAL le(A, B) => le(A, s(B))", "APPLY le_trans", "USE 1", "APPLY le_succ"])
+}
+
+const le_step = "lemma le_step le(A, B) => le(A, s(B))\nproved le_trans le_succ\nOK"
+
+test "a committed lemma survives a power failure, and others can find it and build on it" {
+  with_server(() => {
+    add_order_lemmas()
+    derive_le_step("ann")
+    expect send("ann", "COMMIT le_step") == le_step
+
+    power_loss()
+    start([])
+    expect send("bob", "SHOW le_step") == le_step
+    expect send("bob", "FIND le(0, s(1))").starts_with("match le_step ?A.1 = 0; ?B.1 = 1\n")
+    send_all("bob", ["GOAL le(0, ?n)", "APPLY le_trans", "BACK", "APPLY le_step", "APPLY le_succ"])
+    expect send("bob", "COMMIT two") == "lemma two le(0, s(s(0)))\nproved le_step le_succ\nOK"
+  })
+}
+
+test "a derivation with open goals doesn't commit, even if it was finished before going back" {
+  with_server(() => {
+    add_order_lemmas()
+    derive_le_step("ann")
+    for _ in 0..3 {
+      send_all("ann", ["BACK"])
+      expect refusal("ann", "COMMIT le_step") == "open_goals"
+    }
+
+    expect refusal("bob", "COMMIT le_step") == "no_session"
+    expect refusal("ann", "SHOW le_step") == "no_lemma"
+  })
+}
+
+test "when two sessions commit one name at once, the loser keeps its proof for another name" {
+  with_server(() => {
+    add_order_lemmas()
+    clients = ["ann", "bob"]
+    for client in clients { derive_le_step(client) }
+    refusals = simulate(only: [], () => tasks.map(clients, client => refusal(client, "COMMIT a")))
+    expect refusals.count(word => word is none) == 1
+    expect refusals.find_where(word => word == "name_taken") is some(loser)
+      and refusal(clients[loser], "COMMIT b") is none
+  })
+}
+
+test "whatever fails, a commit is saved whole or not at all, and a confirmed one is kept" {
+  with_server(() => {
+    add_order_lemmas()
+    derive_le_step("ann")
+    reply = simulate(() => send("ann", "COMMIT le_step"))
+    shown = send("bob", "SHOW le_step")
+    expect shown == le_step or (shown.starts_with("ERR no_lemma") and reply != le_step)
+    expect shown != le_step or not reply.starts_with("ERR not_saved")
   })
 }

@@ -19,6 +19,7 @@ pub type SessionRequest =
   | apply(lemma: Text, goal_at: Int)
   | use(hypothesis_at: Int, goal_at: Int)
   | back(savepoint: Int?)
+  | commit(name: Text)
 
 pub data UnknownCommand {}
 
@@ -43,6 +44,7 @@ fn read_request(edit input: Scanner) -> Request {
       :in_session(:use(number - 1, read_goal_position(edit input)))
     }
     "BACK" => :in_session(:back(read_number(edit input)))
+    "COMMIT" => :in_session(:commit(read_name(edit input)))
     else => fail UnknownCommand {}
   }
 }

@@ -8,6 +8,7 @@ pub table Refusal | message: Str {
   no_goal         | "there's no such open goal"
   no_hypothesis   | "there's no such hypothesis"
   no_fit          | "that doesn't unify with the goal"
+  open_goals      | "the derivation still has open goals"
   too_large       | "the terms would grow too large"
   too_many_steps  | "the savepoints are too large, so commit a part of this as its own lemma"
   timed_out       | "the request took too long"

@@ -6,7 +6,13 @@ import ./substitutions { Substitution }
 import ./syntax { statement_text, substitution_text, term_text }
 
 pub fn lemma(name: Str, found: Lemma) -> Text {
-  "lemma {name} {statement_text(found.statement)}\nOK"
+  origin: Text = match found.origin {
+    :assumed => "assumed"
+    :proved([]) => "proved"
+    :proved(lemmas_used) => "proved {lemmas_used.join(" ")}"
+  }
+
+  "lemma {name} {statement_text(found.statement)}\n{origin}\nOK"
 }
 
 pub fn page(results: Page) -> Text {

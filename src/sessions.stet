@@ -6,22 +6,28 @@ import ./terms { Statement }
 // The most symbols in all of a session's savepoints, which limits its memory.
 const max_total_size = 250_000
 
-// `total_size` counts this derivation and those of the earlier savepoints.
-pub data Savepoint { derivation: Derivation, total_size: Int }
+// `lemma` is the one whose use led here, if any. `total_size` counts this derivation and those of
+// the earlier savepoints.
+pub data Savepoint { derivation: Derivation, lemma: Text?, total_size: Int }
 
 // Savepoint n has the derivation as it was after n steps.
 pub type Session { pub readonly savepoints: List<Savepoint> } where not savepoints.is_empty()
 
 pub fn Session.new(statement: Statement) -> Session {
   derivation = Derivation(statement)
-  Session { savepoints: [Savepoint { total_size: derivation.size(), derivation }] }
+  Session { savepoints: [Savepoint { total_size: derivation.size(), derivation, lemma: none }] }
 }
 
 pub fn Session.steps(self) -> Size { @savepoints.size - 1 }
 
 pub fn Session.current(self) -> read Derivation { @savepoints[@steps()].derivation }
 
-pub fn Session.advance(edit self, derivation: Derivation) {
+// Each lemma that the current derivation applies, in the order of first use.
+pub fn Session.lemmas_used(self) -> List<Text> {
+  Set.of(@savepoints.filter_map(savepoint => savepoint.lemma)).keys()
+}
+
+pub fn Session.advance(edit self, derivation: Derivation, lemma: Text? = none) {
   // A step leaves the earlier savepoints alone, and one that's refused changes nothing.
   claim if succeeds {
     @current() == derivation and @savepoints[..@steps()] == old @savepoints
@@ -31,7 +37,7 @@ pub fn Session.advance(edit self, derivation: Derivation) {
 
   total_size = @savepoints[@steps()].total_size + derivation.size()
   if total_size > max_total_size { fail Refusal.too_many_steps }
-  @savepoints.push(Savepoint { derivation, total_size })
+  @savepoints.push(Savepoint { derivation, lemma, total_size })
 }
 
 pub fn Session.go_back(edit self, to: Int) {
