@@ -5,13 +5,15 @@ import ./terms { max_size, Statement, Term, Unknown }
 
 const max_name_bytes = 100
 
-pub const name_bytes =
-  ascii_set_where(c => c is 'a'..='z' | 'A'..='Z' | '0'..='9' | '_' | '.' | '\'')
+const plain_name_bytes = ascii_set_where(c => c is 'a'..='z' | 'A'..='Z' | '0'..='9' | '_' | '\'')
+
+// A symbol or a lemma may have dots in its name. In an unknown, a dot begins the generation.
+pub const name_bytes = ascii_set_where(c => c == '.' or plain_name_bytes.has(c))
 
 // ## Reading
 
-pub fn read_name(edit input: Scanner) -> Text {
-  name = input.eat_word(name_bytes)
+pub fn read_name(edit input: Scanner, allowed: AsciiSet = name_bytes) -> Text {
+  name = input.eat_word(allowed)
   if name.is_empty() { fail input.error("expected a name") }
   if name.size > max_name_bytes {
     fail input.error("a name has over {max_name_bytes} characters")
@@ -22,11 +24,9 @@ pub fn read_name(edit input: Scanner) -> Text {
 
 // Reads what follows a `?`, which is a name, and a dot and a generation unless that's 0.
 fn read_unknown(edit input: Scanner) -> Unknown {
-  word = read_name(edit input)
-  (name, digits) = word.cut('.')
-  if not name.is_empty()
-      and (digits else "0").to_int() is some(n)
-      and u32.of(n) is some(generation) {
+  name = read_name(edit input, plain_name_bytes)
+  if not input.eat(".") { return Unknown { name, generation: 0 } }
+  if input.eat_while(name_bytes).to_int() is some(number) and u32.of(number) is some(generation) {
     return Unknown { name, generation }
   }
 
@@ -40,7 +40,13 @@ fn read_term_within(edit input: Scanner, edit room: Size) -> Term {
 
   if input.eat_token("?") { return :unknown(read_unknown(edit input)) }
   name = read_name(edit input)
-  if name[0] is 'A'..='Z' { return :variable(name) }
+  if name[0] is 'A'..='Z' {
+    if name.has('.') {
+      fail input.error("a capital begins a variable, which can't have a dot")
+    }
+
+    return :variable(name)
+  }
 
   var arguments = List<Term>()
   if input.eat_token("(") {

@@ -1,3 +1,5 @@
+import ./samples { Sketch }
+
 test "a statement is written as it was read" {
   text = each("p", "X", "le(0, s(N'))", "le(X, ?y), le(?Y.12, nat.zero) => le(X, Z)")
   expect statement_text(parse_statement(text)) == text
@@ -43,4 +45,21 @@ test "a statement may be as deep as its size allows, and no larger" {
 test "a name has at most 100 characters" {
   expect parse_statement("a".repeat(100)).premises.is_empty()
   expect parse_statement("a".repeat(101)) fails scan.ParseError { .. }
+}
+
+// This looks like a constant, but a lemma that took it for a variable would say far too much.
+expect parse_statement("even(Nat.zero)") fails scan.ParseError { .. }
+
+test "the unknown that's made from any variable reads back" {
+  opened = parse_statement(each("X", "X1'", "X".repeat(100))).open(12)
+  expect parse_statement(statement_text(opened)) == opened
+}
+
+test "any statement reads back as it was written" (premises: List<Sketch>, conclusion: Sketch) {
+  statement = Statement {
+    premises: premises.map(premise => premise.term()),
+    conclusion: conclusion.term(),
+  }
+
+  expect parse_statement(statement_text(statement)) == statement
 }
