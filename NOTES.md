@@ -14,3 +14,13 @@
 5. What I commit follows from the lemmas that I applied.
 6. Going back to a savepoint gives me exactly what I had there, and a step that's refused changes nothing.
 7. A lemma that the server has confirmed is never lost or changed.
+
+## Other rules
+- A session belongs to its connection, and isn't saved. It ends when that closes, or after 8 hours of silence.
+- `COMMIT` leaves the session as it was, whether or not it succeeds.
+- Unknowns that are left in a committed statement become the variables V1, V2 and so on, skipping any that it already has.
+- Going back drops the later savepoints, so there's no redo.
+- Symbols of one name with different numbers of arguments are different symbols.
+- Commands may be in either case, but case matters in names. Blank lines are ignored.
+- A line that's too long, or doesn't begin with a command, closes the connection. Other errors leave it open.
+- Each page of a search sees the lemmas that were stored when that page was asked for.
