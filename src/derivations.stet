@@ -139,7 +139,6 @@ pub fn Derivation.finish(self) -> Theorem {
   statement = substitute_statement(bindings, @statement)
 
   spec history = @history + [Move { lemma: none, bindings }]
-  prove identical(history[..@history.size], @history)
   proof follows_after_substitution(
     bindings,
     @statement.conclusion,

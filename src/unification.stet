@@ -70,7 +70,6 @@ fn solve(edit bindings: Substitution, left: Term, right: Term) -> Bool {
     (:compound(symbol, lefts), :compound(other_symbol, rights)) => {
       if symbol != other_symbol or lefts.size != rights.size { return false }
       for at in 0..lefts.size {
-        invariant is_resolved(bindings)
         invariant every solution: Substitution {
           refines(solution, bindings)
             == (refines(solution, old bindings)

@@ -16,8 +16,6 @@ proof fn follows_after_substitution(
 
   if chain.last() is some(last) {
     earlier = chain[..chain.size - 1]
-    prove chain_after[..chain.size - 1]
-      == earlier.map(inference => substituted_statement(bindings, inference))
     follows_after_substitution(
       bindings,
       term,
@@ -53,13 +51,9 @@ proof fn step_is_sound(
   closed_goal = substituted(move.bindings, rule.conclusion)
   chain =
     inferences(before.history).map(inference => substituted_statement(move.bindings, inference))
-  prove (before.history + [move])[..before.history.size] == before.history
-  prove every premise in before.statement.premises {
-    known.has(substituted(move.bindings, premise))
-  }
 
+  // The rule's premises are now goals, so the rule itself accounts for the goal that it closed.
   prove every premise in rule.premises { known.has(substituted(move.bindings, premise)) }
-  prove every i, goal in before.goals { i == at or known.has(substituted(move.bindings, goal)) }
   prove inferences(before.history + [move])
     == if move.lemma is none { chain } else { chain + [substituted_statement(move.bindings, rule)] }
   follows_after_substitution(

@@ -18,12 +18,7 @@ proof fn skips_term(term: Term, rest: [Step], count: Int, goal: [Step]) {
   claim after_terms(path_of(term) + rest, count + 1) == after_terms(rest, count)
   claim agrees(path_of(term) + rest, count + 1, goal) == agrees(rest, count, goal)
 
-  if term is :compound(_, arguments) {
-    prove (path_of(term) + rest)[1..] == paths_of(arguments) + rest
-    skips_terms(arguments, rest, count, goal)
-  } else {
-    prove (path_of(term) + rest)[1..] == rest
-  }
+  if term is :compound(_, arguments) { skips_terms(arguments, rest, count, goal) }
 }
 
 proof fn skips_terms(list: [Term], rest: [Step], count: Int, goal: [Step]) {
@@ -32,7 +27,6 @@ proof fn skips_terms(list: [Term], rest: [Step], count: Int, goal: [Step]) {
   claim agrees(paths_of(list) + rest, count + list.size, goal) == agrees(rest, count, goal)
 
   if not list.is_empty() {
-    prove paths_of(list) + rest == path_of(list[0]) + (paths_of(list[1..]) + rest)
     skips_term(list[0], paths_of(list[1..]) + rest, count + list.size - 1, goal)
     skips_terms(list[1..], rest, count, goal)
   }
@@ -45,8 +39,6 @@ proof fn paths_agree(conclusion: Term, goal: Term, rest: [Step], goal_rest: [Ste
   skips_term(conclusion, rest, 0, goal_rest)
   skips_term(goal, goal_rest, 0, [])
   if conclusion is :compound(_, parts) and goal is :compound(_, goal_parts) {
-    prove (path_of(conclusion) + rest)[1..] == paths_of(parts) + rest
-    prove (path_of(goal) + goal_rest)[1..] == paths_of(goal_parts) + goal_rest
     all_paths_agree(parts, goal_parts, rest, goal_rest)
   }
 }

@@ -43,13 +43,6 @@ proof fn part_stays_smaller(solution: Substitution, unknown: Unknown, term: Term
   if term is :compound(_, arguments)
       and arguments.find_where(argument => occurs(unknown, argument)) is some(at) {
     part_stays_smaller(solution, unknown, arguments[at])
-    argument_is_smaller(substituted(solution, term), at)
-  }
-}
-
-proof fn argument_is_smaller(term: Term, at: Int) {
-  claim if term is :compound(_, arguments) and 0 <= at < arguments.size {
-    size_of(arguments[at]) < size_of(term)
   }
 }
 
