@@ -68,7 +68,8 @@ A search lists `match name substitution` in order of name. A long list stops at 
 A name may have 100 characters, and a line 512 KiB. A statement, a substitution and the list of open goals may each have 4,000 symbols, and a session's savepoints 250,000 in all. A search or a step may take 30 seconds.
 
 ## What's proved
-- Each substitution that a search or a step returns makes the conclusion and the goal identical. It's the most general one that does, and it binds no unknown to a term that contains it, even indirectly.
+- Each substitution that a search or a step returns makes the conclusion and the goal identical. It binds no unknown to a term that contains it, even indirectly.
+- Unless it gives up for size, unification finds a substitution whenever there is one, and finds the most general.
 - If any substitution makes a stored lemma fit the goal, the page of the search that covers its name lists it, as a match or as undecided.
 - `COMMIT` saves nothing while a goal is open, and `ADD` marks its lemma as assumed.
 - A step puts the lemma's premises in the goal's place, and fills in unknowns everywhere. A committed conclusion follows from its premises, by instances of the lemmas that were applied.
