@@ -25,7 +25,14 @@ pub fn Sketch.term(self) -> Term {
 }
 
 // The same, with variables in place of unknowns.
-pub fn Sketch.lemma_term(self) -> Term { term(syntax.term_text(@term()).replace("?u", "X")) }
+pub fn Sketch.lemma_term(self) -> Term {
+  match self {
+    :unknown(n) => :variable("X{n}")
+    :variable(_) | :constant(_) => @term()
+    :unary(inner) => :compound("f", [inner.lemma_term()])
+    :binary(left, right) => :compound("f", [left.lemma_term(), right.lemma_term()])
+  }
+}
 
 // Two terms whose unifier doubles in size with each of its `count` unknowns.
 pub fn doubling_pair(count: Size) -> (Text, Text) {

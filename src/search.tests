@@ -34,7 +34,16 @@ test "the pages together are just what a full scan finds" (
 
   goal = sketch.term()
   scanned = saved.lemmas.all().to_list().filter_map(((name, lemma)) => {
-    some(Match { name, bindings: try unify(lemma.statement.conclusion.open(1), goal) })
+    bindings = unify(lemma.statement.conclusion.open(1), goal) catch _ {
+      // Unification gave up, but the index may be able to tell that the shapes clash.
+      return if saved.candidates(goal).has(name) {
+        some(Match { name, bindings: none })
+      } else {
+        none
+      }
+    }
+
+    some(Match { name, bindings: try bindings })
   })
 
   var paged = List<Match>(), next: Text? = ""

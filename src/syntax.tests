@@ -55,11 +55,21 @@ test "the unknown that's made from any variable reads back" {
   expect parse_statement(statement_text(opened)) == opened
 }
 
-test "any statement reads back as it was written" (premises: List<Sketch>, conclusion: Sketch) {
+test "a statement reads back as it was written, unless it's over the size limit" (
+  premises: List<Sketch>,
+  conclusion: Sketch,
+) {
   statement = Statement {
     premises: premises.map(premise => premise.term()),
     conclusion: conclusion.term(),
   }
 
-  expect parse_statement(statement_text(statement)) == statement
+  if statement.conclusion.size() + statement.premises.sum(premise => premise.size()) <= 4_000 {
+    expect parse_statement(statement_text(statement)) == statement
+  } else {
+    expect parse_statement(statement_text(statement)) fails scan.ParseError {
+      message: "there are over 4000 symbols",
+      ..,
+    }
+  }
 }

@@ -42,8 +42,14 @@ test "small terms are never refused, and their unifier makes them identical" (
   left: Sketch,
   right: Sketch,
 ) {
-  bindings = unify(left.term(), right.term()) else return
-  var room: Size = 1_000_000
+  outcome = unify(left.term(), right.term()) catch _ {
+    // With three unknowns, 40 symbols can't make a unifier of over 4,000.
+    expect left.term().size() + right.term().size() > 40
+    return
+  }
+
+  bindings = outcome else return
+  var room: Size = Size.max_items()
   expect substitute(bindings, left.term(), edit room)
     == substitute(bindings, right.term(), edit room)
 }
