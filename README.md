@@ -61,7 +61,7 @@ A statement is `conclusion`, or `premise, premise => conclusion`. Names are made
 | `BACK [savepoint]` | Goes back one step, or to that savepoint. |
 | `COMMIT name` | Stores the statement, marked `proved`, if no goal is open. |
 
-Goals and hypotheses are numbered from 1, and the first goal is the default. A reply is any lines of data, and then either `OK` or `ERR word message`. After `ERR maybe_saved`, or no reply, use `SHOW` to see whether the lemma was stored.
+Goals and hypotheses are numbered from 1, and the first goal is the default. A reply is any lines of data, and then either `OK` or `ERR word message`. After `ERR maybe_saved`, or no reply, send the `ADD` or `COMMIT` again, and if the name is taken, use `SHOW` to see whether the lemma is yours.
 
 A search lists `match name substitution` in order of name. A long list stops at `more name`, and the same request with `FROM name` continues it. `undecided name` means that the substitution grew too large to tell whether that lemma fits.
 

@@ -1,6 +1,8 @@
 // These tests run the real main on a simulated network, disk and clock.
 import tasks
-import server/scenarios { checkpoint, power_loss, send_sigterm, set_disk_fault, start, write_bytes }
+import server/scenarios {
+  checkpoint, power_loss, send_sigterm, set_disk_fault, start, wait, write_bytes,
+}
 
 with scenarios
 
@@ -98,6 +100,7 @@ test "FIND lists the lemmas that fit, with their substitutions" {
 test "whatever fails, a lemma and its place in the index are saved together" {
   with_server(() => {
     reply = simulate(() => send("ann", "ADD a p(0)"))
+    wait(1m)  // If only the connection was lost, a slow save could end between the two reads.
     was_saved = refusal("bob", "SHOW a") is none
     expect was_saved or reply != "OK"
     expect send("bob", "FIND p(0)") == if was_saved { "match a\nOK" } else { "OK" }
