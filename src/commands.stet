@@ -9,7 +9,7 @@ import ./refusal { Refusal }
 import ./replies
 import ./search
 import ./sessions { Session }
-import ./terms { Generation, Term }
+import ./terms { Generation, is_fresh, Term }
 
 const max_work_time = 30s
 
@@ -69,6 +69,8 @@ fn commit(session: Session, name: Text) -> Text {
 }
 
 fn find(goal: Term, generation: Generation, from: Text) -> Text {
+  proved require is_fresh(generation, goal)
+
   saved = database.state()
   take_turns(() => replies.page(search.find(saved.value, goal, generation, from)))
 }

@@ -96,6 +96,15 @@ test "FIND lists the lemmas that fit, with their substitutions" {
   })
 }
 
+test "a search keeps a lemma's variables apart from the goal's unknowns" {
+  with_server(() => {
+    expect send("ann", "ADD a p(X)") == "OK"
+    expect send("ann", "FIND p(s(?X.1))") == "match a ?X.2 = s(?X.1)\nOK"
+    send_all("ann", ["GOAL p(s(?X.1))"])
+    expect send("ann", "SEARCH") == "match a ?X.2 = s(?X.1)\nOK"
+  })
+}
+
 // This runs many times, with a crash, a power loss or a bad disk at each write and sync in turn.
 test "whatever fails, a lemma and its place in the index are saved together" {
   with_server(() => {

@@ -2,7 +2,7 @@
 import ./library { Library }
 import ./shapes { has_shape }
 import ./substitutions { Substitution, unifies }
-import ./terms { Generation, opened, Term }
+import ./terms { Generation, is_fresh, opened, Term }
 import ./unification { is_resolved, unify }
 
 // A page ends once its matches and the symbols in their substitutions add up to this.
@@ -27,7 +27,7 @@ pub spec fn fits(
 }
 
 // Returns the matches whose names are `from` or later, in order. The lemmas' variables become
-// unknowns of `generation`, which the goal mustn't use.
+// unknowns of `generation`.
 pub fn find(
   saved: Library,
   goal: Term,
@@ -35,6 +35,9 @@ pub fn find(
   from: Text,
   page_size: Size = usual_page_size,
 ) -> Page {
+  // An unknown that a lemma shared with the goal could hide a match.
+  proved require is_fresh(generation, goal)
+
   // Each substitution makes the conclusion and the goal identical, and binds no unknown to a term
   // that contains it.
   claim every found in result.matches {

@@ -116,6 +116,13 @@ pub fn Statement.open(self, generation: Generation) -> Statement {
   }
 }
 
+// No unknown in the term has this generation, so a lemma that's opened with it shares none of them.
+pub spec fn is_fresh(generation: Generation, term: Term) -> Bool {
+  every unknown: Unknown {
+    if occurs(unknown, term) { unknown.generation != generation }
+  }
+}
+
 // A generation that's later than that of any unknown in the term.
 pub fn Term.fresh_generation(self) -> Generation {
   claim every unknown: Unknown {
