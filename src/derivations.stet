@@ -6,8 +6,8 @@ import ./refusal { Refusal }
 import ./substitutions {
   substitute_all, substitute_statement, substituted, substituted_statement, Substitution, unifies,
 }
-import ./terms { Generation, max_size, opened, opened_statement, Statement, Term }
-import ./unification { is_resolved, unify }
+import ./terms { Generation, is_fresh, max_size, opened, opened_statement, Statement, Term }
+import ./unification { is_resolved, refines, unify }
 
 // Steps fill in the statement's unknowns as they do the goals'. Its premises are the hypotheses.
 pub type Derivation {
@@ -45,8 +45,17 @@ pub fn Derivation.new(statement: Statement) -> Derivation {
 
 pub fn Derivation.goal(self, at: Int) -> Term { @goals.get(at) else fail Refusal.no_goal }
 
-// The generation that the next lemma's variables get, which no unknown here has.
+// No unknown in the hypotheses, the conclusion or the goals has this generation.
+pub spec fn Derivation.is_apart_from(self, generation: Generation) -> Bool {
+  (every premise in @statement.premises { is_fresh(generation, premise) })
+    and is_fresh(generation, @statement.conclusion)
+    and every goal in @goals { is_fresh(generation, goal) }
+}
+
+// The generation that the next lemma's variables get.
 pub fn Derivation.fresh_generation(self) -> Generation {
+  claim @is_apart_from(result)
+
   terms.fresh_generation_for(@statement.premises + [@statement.conclusion] + @goals)
 }
 
@@ -62,10 +71,8 @@ pub data Step { bindings: Substitution, after: Derivation }
 
 // Replaces the goal at `at` with the lemma's premises.
 pub fn Derivation.apply(self, lemma: Statement, at: Int) -> Step {
-  claim if succeeds {
-    @resolves(opened_statement(lemma, @fresh_generation()), at, result)
-      and @records(opened_statement(lemma, @fresh_generation()), result)
-  }
+  spec used = opened_statement(lemma, @fresh_generation())
+  claim if succeeds { @resolves(used, at, result) and @records(used, result) }
 
   rule = lemma.open(@fresh_generation())
   @resolve(rule, at, is_lemma: true)
@@ -83,12 +90,16 @@ pub fn Derivation.use_hypothesis(self, hypothesis_at: Int, at: Int) -> Step {
   @resolve(Statement { premises: [], conclusion: hypothesis }, at, is_lemma: false)
 }
 
-// The step's substitution makes the rule's conclusion and the goal identical. The rule's premises
-// take that goal's place, and the substitution is made everywhere.
+// The step's substitution makes the rule's conclusion and the goal identical, and fills in no more
+// than that takes. The rule's premises take that goal's place, and the substitution is made
+// everywhere.
 pub spec fn Derivation.resolves(self, rule: Statement, at: Int, step: Step) -> Bool {
   0 <= at < @goals.size
     and unifies(step.bindings, rule.conclusion, @goals[at])
     and is_resolved(step.bindings)
+    and (every solution: Substitution {
+      if unifies(solution, rule.conclusion, @goals[at]) { refines(solution, step.bindings) }
+    })
     and step.after.statement == substituted_statement(step.bindings, @statement)
     and step.after.goals == (@goals[..at] + rule.premises + @goals[at + 1..]).map(
       goal => substituted(step.bindings, goal)

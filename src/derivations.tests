@@ -24,6 +24,12 @@ test "an unknown is filled in everywhere at once" {
 
 expect start("p(?Y.7) => le(A, B)").by(transitivity).goal_texts() == ["le(A, ?Y.8)", "le(?Y.8, B)"]
 
+test "a lemma's unknowns are kept apart from one that's left only in the conclusion" {
+  derivation = start("w(?Y.1)").by("v => w(X)").by("k(Y) => v")
+  expect derivation.goal_texts() == ["k(?Y.2)"]
+  expect statement_text(derivation.by("k(0)").finish().statement) == "w(V1)"
+}
+
 test "a goal's variables can't be chosen, by a lemma or by a hypothesis" {
   expect start("even(N)").by("even(0)") fails :no_fit
   expect start("even(M) => even(N)").use_hypothesis(0, 0) fails :no_fit
