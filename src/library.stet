@@ -4,7 +4,7 @@ import server/store
 import ./derivations { Theorem }
 import ./refusal { Refusal }
 import ./shapes { has_shape }
-import ./terms { Statement, Term }
+import ./terms { is_closed_statement, Statement, Term }
 
 pub type Origin = assumed | proved(lemmas_used: List<Text>)
 
@@ -27,6 +27,7 @@ pub Library is saved_state.Stored {
 
     if not tx.skips_proof {
       proved require if before.is_indexed() { after.is_indexed() }
+      proved require if before.has_no_unknowns() { after.has_no_unknowns() }
     }
   }
 }
@@ -38,7 +39,16 @@ pub spec fn Library.is_indexed(self) -> Bool {
   }
 }
 
-pub proof fn new_library_is_indexed() { claim Library {}.is_indexed() }
+// Using a lemma renames only its variables, so an unknown in it could clash with a goal's.
+pub spec fn Library.has_no_unknowns(self) -> Bool {
+  every name: Text {
+    if @lemmas.row(name) is some(lemma) { is_closed_statement(lemma.statement) }
+  }
+}
+
+pub proof fn new_library_is_valid() {
+  claim Library {}.is_indexed() and Library {}.has_no_unknowns()
+}
 
 pub fn Library.new() -> Library { Library {} }
 
@@ -58,15 +68,23 @@ pub fn Library.candidates(self, goal: Term) -> List<Text> {
 
 pub fn Library.lemma(self, name: Str) -> Lemma { @lemmas.get(name) else fail Refusal.no_lemma }
 
+pub spec fn Library.accepts(self, name: Str, statement: Statement) -> Bool {
+  @lemmas.row(name) is none and is_closed_statement(statement)
+}
+
 // Stores a lemma on its author's word.
 pub fn Library.assume(edit self, name: Str, statement: Statement) {
+  claim succeeds == (old self).accepts(name, statement)
   claim if succeeds { @lemmas.row(name) == Lemma { statement, origin: :assumed } }
 
   @insert(name, Lemma { statement, origin: :assumed })
 }
 
 pub fn Library.commit(edit self, name: Str, theorem: Theorem, lemmas_used: List<Text>) {
-  claim if succeeds { @lemmas.row(name)?.statement == theorem.statement }
+  claim succeeds == (old self).accepts(name, theorem.statement)
+  claim if succeeds {
+    @lemmas.row(name) == Lemma { statement: theorem.statement, origin: :proved(lemmas_used) }
+  }
 
   @insert(name, Lemma { statement: theorem.statement, origin: :proved(lemmas_used) })
 }

@@ -64,6 +64,16 @@ test "lemmas are shared, can't be replaced, and survive a power failure" {
   })
 }
 
+test "a lemma can't have an unknown in any of its terms" {
+  with_server(() => {
+    for statement in ["q(?x) => u", "p, q(a, s(?X.1)) => u", "?x, p => u", "p => u(X, ?x)", "?x"] {
+      expect refusal("ann", "ADD c {statement}") == "has_unknowns"
+    }
+
+    expect refusal("ann", "SHOW c") == "no_lemma"
+  })
+}
+
 test "when clients store lemmas of one name at once, the one who is told OK has it" {
   with_server(() => {
     replies = simulate(only: [], () => tasks.map_index(3, i => send("client-{i}", "ADD a p({i})")))

@@ -65,7 +65,26 @@ pub fn Term.contains(self, unknown: Unknown) -> Bool {
   }
 }
 
+// The term is made of symbols and variables alone, as a lemma's terms are.
+pub spec fn is_closed(term: Term) -> Bool {
+  claim every unknown: Unknown {
+    if occurs(unknown, term) { not result }
+  }
+
+  match term {
+    :variable(_) => true
+    :unknown(_) => false
+    :compound(_, arguments) => every argument in arguments { is_closed(argument) }
+  }
+}
+
+pub spec fn is_closed_statement(statement: Statement) -> Bool {
+  is_closed(statement.conclusion) and every premise in statement.premises { is_closed(premise) }
+}
+
 pub fn Term.has_unknowns(self) -> Bool {
+  claim result == not is_closed(self)
+
   match self {
     :variable(_) => false
     :unknown(_) => true
@@ -74,6 +93,8 @@ pub fn Term.has_unknowns(self) -> Bool {
 }
 
 pub fn Statement.has_unknowns(self) -> Bool {
+  claim result == not is_closed_statement(self)
+
   @conclusion.has_unknowns() or @premises.any(premise => premise.has_unknowns())
 }
 
