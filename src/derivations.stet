@@ -74,6 +74,9 @@ pub fn Derivation.apply(self, lemma: Statement, at: Int) -> Step {
   spec used = opened_statement(lemma, @fresh_generation())
   claim if succeeds { @resolves(used, at, result) and @records(used, result) }
 
+  // A lemma that fits is refused only for size.
+  claim if @fits(used.conclusion, at) { succeeds or fails :too_large }
+
   rule = lemma.open(@fresh_generation())
   @resolve(rule, at, is_lemma: true)
 }
@@ -86,8 +89,18 @@ pub fn Derivation.use_hypothesis(self, hypothesis_at: Int, at: Int) -> Step {
       and @records(none, result)
   }
 
+  // A hypothesis that fits is refused only for size.
+  claim if @statement.premises.get(hypothesis_at) is some(used) and @fits(used, at) {
+    succeeds or fails :too_large
+  }
+
   hypothesis = @statement.premises.get(hypothesis_at) else fail Refusal.no_hypothesis
   @resolve(Statement { premises: [], conclusion: hypothesis }, at, is_lemma: false)
+}
+
+// Some substitution makes the term and the goal at `at` identical.
+pub spec fn Derivation.fits(self, term: Term, at: Int) -> Bool {
+  @goals.get(at) is some(goal) and any solution: Substitution { unifies(solution, term, goal) }
 }
 
 // The step's substitution makes the rule's conclusion and the goal identical, and fills in no more

@@ -48,6 +48,21 @@ test "goals that double at each step are refused in the end" {
   expect derivation.by("p(f(X, X)) => p(X)") fails :too_large
 }
 
+// A term of this many symbols.
+fn wide(size: Size) -> Text { "f(a" + ", a".repeat(size - 2) + ")" }
+
+test "a step may leave 4,000 symbols in the goals, and no more" {
+  derivation = start("p({wide(1_999)})")
+  expect derivation.by("q(X), r(X) => p(X)").goals.size == 2
+  expect derivation.by("q(X), r(X), s => p(X)") fails :too_large
+}
+
+test "a step may leave 4,000 symbols in the statement, and no more" {
+  lemma = "p({wide(1_999)})"
+  expect start("q(?x) => p(?x)").by(lemma).finish() succeeds
+  expect start("q(?x), s => p(?x)").by(lemma) fails :too_large
+}
+
 expect start("p").finish() fails :open_goals
 expect start("p").by("q, r => p").by("q").finish() fails :open_goals
 

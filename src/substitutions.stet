@@ -1,6 +1,6 @@
 // Substitutions, which put terms in place of unknowns.
 import ./refusal { Refusal }
-import ./terms { max_size, Statement, Term, Unknown }
+import ./terms { max_size, size_of, size_of_all, size_of_statement, Statement, Term, Unknown }
 
 pub type Substitution = Map<Unknown, Term>
 
@@ -35,6 +35,9 @@ pub fn use_room(edit room: Size, size: Int) {
 pub fn substitute(bindings: Substitution, term: Term, edit room: Size) -> Term {
   claim if succeeds { result == substituted(bindings, term) }
 
+  spec size = size_of(substituted(bindings, term))
+  claim if size <= old room { succeeds and room == old room - size } else { fails :too_large }
+
   match term {
     :compound(symbol, arguments) => {
       use_room(edit room, 1)
@@ -54,6 +57,9 @@ pub fn substitute(bindings: Substitution, term: Term, edit room: Size) -> Term {
 pub fn substitute_all(bindings: Substitution, list: [Term], edit room: Size) -> List<Term> {
   claim if succeeds { result == list.map(term => substituted(bindings, term)) }
 
+  spec size = size_of_all(list.map(term => substituted(bindings, term)))
+  claim if size <= old room { succeeds and room == old room - size } else { fails :too_large }
+
   var done = List<Term>()
   for term in list { done.push(substitute(bindings, term, edit room)) }
   done
@@ -61,6 +67,9 @@ pub fn substitute_all(bindings: Substitution, list: [Term], edit room: Size) -> 
 
 pub fn substitute_statement(bindings: Substitution, statement: Statement) -> Statement {
   claim if succeeds { result == substituted_statement(bindings, statement) }
+
+  spec size = size_of_statement(substituted_statement(bindings, statement))
+  claim if size <= 4_000 { succeeds } else { fails :too_large }
 
   var room: Size = max_size
   Statement {

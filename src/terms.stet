@@ -38,6 +38,12 @@ pub spec fn size_of(term: Term) -> Int {
   }
 }
 
+pub spec fn size_of_all(list: [Term]) -> Int { list.sum(term => size_of(term)) }
+
+pub spec fn size_of_statement(statement: Statement) -> Int {
+  size_of_all(statement.premises) + size_of(statement.conclusion)
+}
+
 pub fn Term.size(self) -> Int {
   claim result == size_of(self)
 

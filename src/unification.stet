@@ -59,6 +59,7 @@ fn solve(edit bindings: Substitution, left: Term, right: Term) -> Bool {
   proved require is_resolved(bindings)
   claim if succeeds { is_resolved(bindings) }
   claim if succeeds { adds_equation(old bindings, left, right, result, bindings) }
+  claim succeeds or fails :too_large
 
   match (left, right) {
     (:unknown(unknown), _) if bindings.get(unknown) is some(value) =>
