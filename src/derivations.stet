@@ -6,7 +6,10 @@ import ./refusal { Refusal }
 import ./substitutions {
   substitute_all, substitute_statement, substituted, substituted_statement, Substitution, unifies,
 }
-import ./terms { Generation, is_fresh, max_size, opened, opened_statement, Statement, Term }
+import ./terms {
+  Generation, is_closed, is_closed_statement, is_fresh, max_size, occurs, opened, opened_statement,
+  size_of, size_of_statement, Statement, Term, Unknown,
+}
 import ./unification { is_resolved, refines, unify }
 
 // Steps fill in the statement's unknowns as they do the goals'. Its premises are the hypotheses.
@@ -146,20 +149,28 @@ pub type Theorem { pub readonly statement: Statement, pub readonly history: Proo
   // The conclusion follows from the premises alone, by the lemmas that were applied.
   claim follows(@statement.conclusion, @statement.premises, inferences(@history))
 
+  // The library will take it, and it's small enough to be read back from the disk.
+  claim is_closed_statement(@statement) and size_of_statement(@statement) <= max_size
+
 pub fn Derivation.finish(self) -> Theorem {
   // A derivation with open goals never gives a theorem.
   claim if not @goals.is_empty() { fails :open_goals }
 
-  // The theorem is the derivation's own statement, with its unknowns renamed, and no lemma is
-  // added.
+  // One without them always does, if its statement is within the size limit.
+  claim if @goals.is_empty() and size_of_statement(@statement) <= max_size { succeeds }
+
+  // The theorem is the derivation's own statement, with a new variable for each unknown, and no
+  // lemma is added.
   spec renaming = generalization.bindings_for(@statement)
   claim if succeeds {
-    result.statement == substituted_statement(renaming, @statement)
+    generalization.generalizes(renaming, @statement)
+      and result.statement == substituted_statement(renaming, @statement)
       and identical(result.history, @history + [Move { lemma: none, bindings: renaming }])
   }
 
   if not @goals.is_empty() { fail Refusal.open_goals }
   bindings = generalization.bindings_for(@statement)
+  proof generalizing_closes(bindings, @statement)
   statement = substitute_statement(bindings, @statement)
 
   spec history = @history + [Move { lemma: none, bindings }]

@@ -70,3 +70,8 @@ test "the unknowns that are left become variables that the statement doesn't hav
   theorem = start("q(?b) => p(V1, ?a, ?b, ?a)").by("p(W, X, Y, Z)").finish()
   expect statement_text(theorem.statement) == "q(V2) => p(V1, V3, V2, V3)"
 }
+
+test "a new variable skips a run of used names, in the hypotheses too" {
+  theorem = start("q(V2, ?a.1), r(V1) => p(?a, V4)").by("p(X, Y)").finish()
+  expect statement_text(theorem.statement) == "q(V2, V3), r(V1) => p(V5, V4)"
+}

@@ -61,6 +61,11 @@ pub spec fn occurs(unknown: Unknown, term: Term) -> Bool {
   }
 }
 
+pub spec fn occurs_in_statement(unknown: Unknown, statement: Statement) -> Bool {
+  occurs(unknown, statement.conclusion)
+    or any premise in statement.premises { occurs(unknown, premise) }
+}
+
 pub fn Term.contains(self, unknown: Unknown) -> Bool {
   claim result == occurs(unknown, self)
 

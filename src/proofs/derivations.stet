@@ -1,4 +1,5 @@
-// Why each step leaves the conclusion following from the hypotheses and the open goals.
+// Why each step leaves the conclusion following from the hypotheses and the open goals, and why
+// a finished derivation can be stored.
 part of derivations
 
 proof fn follows_after_substitution(
@@ -63,4 +64,35 @@ proof fn step_is_sound(
     if move.lemma is none { known } else { known + [closed_goal] },
     inferences(before.history),
   )
+}
+
+proof fn generalizing_closes(bindings: Substitution, statement: Statement) {
+  require generalization.generalizes(bindings, statement)
+
+  spec general = substituted_statement(bindings, statement)
+  claim is_closed_statement(general) and size_of_statement(general) == size_of_statement(statement)
+
+  renaming_closes(bindings, statement.conclusion)
+  prove every premise in statement.premises { closes(bindings, premise) } by {
+    renaming_closes(bindings, premise)
+  }
+}
+
+// The substitution leaves no unknown in the term, and doesn't change its size.
+spec fn closes(bindings: Substitution, term: Term) -> Bool {
+  is_closed(substituted(bindings, term)) and size_of(substituted(bindings, term)) == size_of(term)
+}
+
+proof fn renaming_closes(bindings: Substitution, term: Term) {
+  require every unknown: Unknown {
+    if occurs(unknown, term) { bindings.get(unknown) is some(:variable(_)) }
+  }
+
+  claim closes(bindings, term)
+
+  if term is :compound(_, arguments) {
+    prove every argument in arguments { closes(bindings, argument) } by {
+      renaming_closes(bindings, argument)
+    }
+  }
 }
