@@ -3,7 +3,7 @@ import cores
 import tasks
 import server/rules
 import server/saved_state
-import ./library { database }
+import ./library { database, Library }
 import ./protocol { Request, SessionRequest }
 import ./refusal { Refusal }
 import ./replies
@@ -15,6 +15,19 @@ const max_work_time = 30s
 
 // Returns the reply, without its last newline.
 pub fn run(edit session: Session?, request: Request) -> Text {
+  // A request that's refused, or that's only about the library, leaves the session as it was.
+  claim if fails or request is :add(_, _) | :show(_) | :find(_, _) {
+    identical(session, old session)
+  }
+
+  // ADD is confirmed only once the store has saved that statement under that name.
+  claim if succeeds and request is :add(name, statement) {
+    Library.assume(_, name, statement) returned _ and saved_state.Database.change returned _
+  }
+
+  claim if succeeds and request is :find(goal, from) { find(goal, _, from) returned result }
+  claim if request is :goal(statement) { succeeds and session == Session(statement) }
+
   match request {
     :add(name, statement) => {
       database.change(rules.no_caller(), (saved, _) => saved.assume(name, statement))
@@ -35,6 +48,30 @@ pub fn run(edit session: Session?, request: Request) -> Text {
 }
 
 fn run_in_session(edit session: Session, request: SessionRequest) -> Text {
+  spec earlier = old session
+  claim if fails or request is :goals | :search(_, _) | :commit(_) { identical(session, earlier) }
+
+  // Each command acts on the goal, the lemma, the hypothesis or the savepoint that it names.
+  claim if succeeds and request is :search(at, from) {
+    earlier.current().goals.get(at) is some(goal) and find(goal, _, from) returned result
+  }
+
+  claim if succeeds and request is :apply(name, at) {
+    any Library.lemma(_, asked) returned stored {
+      asked == name
+        and session.is_step_from(earlier, earlier.current().apply(stored.statement, at).after, name)
+    }
+  }
+
+  claim if succeeds and request is :use(hypothesis_at, at) {
+    session.is_step_from(earlier, earlier.current().use_hypothesis(hypothesis_at, at).after, none)
+  }
+
+  claim if succeeds and request is :back(to) {
+    session.steps() == (to else (earlier.steps() - 1))
+      and session.savepoints.is_prefix_of(earlier.savepoints)
+  }
+
   derivation = session.current()
   match request {
     :goals => replies.progress(session)
@@ -62,6 +99,17 @@ fn commit(session: Session, name: Text) -> Text {
   // Nothing is saved while the session has an open goal.
   claim if not session.current().goals.is_empty() { saved_state.Database.change never called }
 
+  // COMMIT is confirmed only once the store has saved this session's theorem under that name.
+  claim before Library.commit(_, saved_name, saved_theorem, saved_lemmas) {
+    saved_name == name
+      and saved_theorem == session.current().finish()
+      and saved_lemmas == session.lemmas_used()
+  }
+
+  claim if succeeds {
+    Library.commit returned _ and saved_state.Database.change returned _
+  }
+
   theorem = session.current().finish()
   lemmas_used = session.lemmas_used()
   database.change(rules.no_caller(), (saved, _) => saved.commit(name, theorem, lemmas_used))
@@ -70,6 +118,11 @@ fn commit(session: Session, name: Text) -> Text {
 
 fn find(goal: Term, generation: Generation, from: Text) -> Text {
   proved require is_fresh(generation, goal)
+  claim if succeeds {
+    any search.find(_, sought, _, start, _) returned page {
+      sought == goal and start == from and result == replies.page(page)
+    }
+  }
 
   saved = database.state()
   take_turns(() => replies.page(search.find(saved.value, goal, generation, from)))

@@ -153,6 +153,15 @@ test "a session searches, applies, and backs out of a dead end" {
   })
 }
 
+test "USE closes the goal that it's given, with the hypothesis that it's given" {
+  with_server(() => {
+    send_all("ann", ["ADD b q, r => t", "GOAL r, q => t", "APPLY b"])
+    expect send("ann", "USE 1 2") == "unifier\nsavepoint 2 r, q => t\ngoal 1 q\nOK"
+    expect refusal("ann", "USE 2 2") == "no_goal"
+    expect send("ann", "USE 2") == "unifier\nsavepoint 3 r, q => t\nOK"
+  })
+}
+
 test "a request that's refused leaves the session as it was" {
   with_server(() => {
     add_order_lemmas()
