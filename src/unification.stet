@@ -32,6 +32,8 @@ pub fn unify(left: Term, right: Term) -> Substitution? {
     }
   }
 
+  claim terminates
+
   var bindings = Substitution()
   if not solve(edit bindings, left, right) { return none }
   proof refines_itself(bindings)
@@ -53,17 +55,36 @@ spec fn adds_equation(
   }
 }
 
+// The bindings are as they were, or there are more of them, which the size limit keeps finite.
+spec fn only_grows(before: Substitution, after: Substitution) -> Bool {
+  identical(after, before) or before.size < after.size <= max_size
+}
+
+spec fn lookups(bindings: Substitution, term: Term) -> Int {
+  if term is :unknown(unknown) and bindings.has(unknown) { 1 } else { 0 }
+}
+
 // Extends the bindings so that they unify the terms, or returns false if nothing can.
-// allow(may-not-terminate): no value holds a bound unknown, so there's no cycle to follow.
 fn solve(edit bindings: Substitution, left: Term, right: Term) -> Bool {
-  proved require is_resolved(bindings)
+  proved require is_resolved(bindings) and bindings.size <= max_size
   claim if succeeds { is_resolved(bindings) }
   claim if succeeds { adds_equation(old bindings, left, right, result, bindings) }
   claim succeeds or fails :too_large
+  claim if succeeds { only_grows(old bindings, bindings) }
+
+  // Each call comes after a new binding, or has a smaller term, or has one less value to look up.
+  claim terminates
+  decreases (
+    max_size - bindings.size,
+    size_of(substituted(bindings, left)),
+    lookups(bindings, left) + lookups(bindings, right),
+  )
 
   match (left, right) {
-    (:unknown(unknown), _) if bindings.get(unknown) is some(value) =>
+    (:unknown(unknown), _) if bindings.get(unknown) is some(value) => {
+      proof unbound_term_is_fixed(bindings, value)
       solve(edit bindings, value, right)
+    }
     (:unknown(unknown), _) => bind(edit bindings, unknown, right)
     (_, :unknown(unknown)) if bindings.get(unknown) is some(value) =>
       solve(edit bindings, left, value)
@@ -71,6 +92,7 @@ fn solve(edit bindings: Substitution, left: Term, right: Term) -> Bool {
     (:compound(symbol, lefts), :compound(other_symbol, rights)) => {
       if symbol != other_symbol or lefts.size != rights.size { return false }
       for at in 0..lefts.size {
+        invariant only_grows(old bindings, bindings)
         invariant every solution: Substitution {
           refines(solution, bindings)
             == (refines(solution, old bindings)
@@ -92,6 +114,8 @@ fn bind(edit bindings: Substitution, unknown: Unknown, term: Term) -> Bool {
   claim if succeeds {
     adds_equation(old bindings, :unknown(unknown), term, result, bindings)
   }
+
+  claim if succeeds { only_grows(old bindings, bindings) }
 
   var room: Size = max_size
   value = substitute(bindings, term, edit room)
@@ -128,10 +152,16 @@ fn eliminate(edit bindings: Substitution, unknown: Unknown, value: Term) {
     adds_equation(old bindings, :unknown(unknown), value, true, bindings)
   }
 
+  claim if succeeds { old bindings.size < bindings.size <= max_size }
+
   var single = Substitution(), room: Size = max_size
   single[unknown] = value
   use_room(edit room, value.size())
-  for _, edit earlier in bindings { earlier = substitute(single, earlier, edit room) }
+  for _, edit earlier in bindings {
+    invariant room + (old bindings.size - _rest.size()) < max_size
+
+    earlier = substitute(single, earlier, edit room)
+  }
 
   bindings[unknown] = value
   proof elimination_is_right(old bindings, unknown, value, single, bindings)
