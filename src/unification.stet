@@ -65,6 +65,7 @@ spec fn lookups(bindings: Substitution, term: Term) -> Int {
 }
 
 // Extends the bindings so that they unify the terms, or returns false if nothing can.
+// allow(deep-input): it walks a term with its bindings filled in, and max_size limits both.
 fn solve(edit bindings: Substitution, left: Term, right: Term) -> Bool {
   proved require is_resolved(bindings) and bindings.size <= max_size
   claim if succeeds { is_resolved(bindings) }

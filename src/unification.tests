@@ -38,6 +38,13 @@ test "a unifier may have 4,000 symbols, and no more" {
   expect unifier("f(?x, ?y, ?z)", "f({half}, ?x, a)") fails :too_large
 }
 
+test "the deepest terms unify, even by way of a binding that's as deep" {
+  (opening, closing) = ("s(".repeat(1_998), ")".repeat(1_998))
+  deep = "{opening}0{closing}"
+  expect unifier("f({deep}, {opening}?x{closing})", "f(?x, {opening}{deep}{closing})")
+    == "?x = {deep}"
+}
+
 test "small terms are never refused, and their unifier makes them identical" (
   left: Sketch,
   right: Sketch,
