@@ -60,8 +60,23 @@ pub fn find(
     }
   }
 
+  // A page is in order, from its start to the next one's, and never just puts the search off.
+  claim every at in 1..result.matches.size {
+    result.matches[at - 1].name <= result.matches[at].name
+  }
+
+  claim every found in result.matches { from <= found.name <= (result.next else found.name) }
+  claim if page_size > 0 and result.next is not none { not result.matches.is_empty() }
+
   var matches = List<Match>(), size = 0
-  for name in saved.candidates(goal) {
+  names = saved.candidates(goal)
+  for at, name in names {
+    invariant every found in matches {
+      from <= found.name and (at == names.size or found.name <= names[at])
+    }
+
+    invariant every i in 1..matches.size { matches[i - 1].name <= matches[i].name }
+
     if name < from { continue }
     if size >= page_size { return Page { matches, next: name } }
     found = try_lemma(saved, name, goal, generation) else continue
