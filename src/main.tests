@@ -1,8 +1,11 @@
 // These tests run the real main on a simulated network, disk and clock.
+import random
 import tasks
 import server/scenarios {
   checkpoint, power_loss, send_sigterm, set_disk_fault, start, wait, write_bytes,
 }
+import ./model { Attempt, Model }
+import ./random_commands
 import ./samples
 
 with scenarios
@@ -282,5 +285,37 @@ test "whatever fails, a commit is saved whole or not at all, and a confirmed one
     shown = send("bob", "SHOW le_step")
     expect shown == le_step or (shown.starts_with("ERR no_lemma") and reply != le_step)
     expect shown != le_step or not reply.starts_with("ERR not_saved")
+  })
+}
+
+// ## Against a model
+
+test "two clients get a plain model's replies to every command, across a power failure" (
+  seed: u32,
+) {
+  with_server(() => {
+    var rng = random.new(seed), plain = Model(), attempts = [Attempt(), Attempt()]
+    for turn in 0..120 {
+      if turn == 80 {
+        power_loss()
+        start([])
+        attempts = [Attempt(), Attempt()]
+      }
+
+      client = rng.below(2)
+      command = if turn < 8 {
+        random_commands.addition(edit rng)
+      } else {
+        random_commands.next(edit rng, attempts[client])
+      }
+
+      reply = send("client-{client}-{turn / 80}", command.line())
+      expected = plain.reply(edit attempts[client], command) catch refused {
+        expect reply.starts_with("ERR {refused.word} ")
+        continue
+      }
+
+      expect reply == expected
+    }
   })
 }

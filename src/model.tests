@@ -1,0 +1,237 @@
+// A slow, plain version of the protocol in README.md. It has no index and no size limits, and
+// imports none of the server's code, so that one slip can't be in both.
+
+// A term as it's written, so an unknown's name begins with `?` and a variable's with a capital.
+pub data Written { name: Text, arguments: List<Written> = [] }
+
+pub data Rule { premises: List<Written>, conclusion: Written }
+
+// Goals and hypotheses are numbered from 1.
+pub type Command =
+  | add(name: Text, rule: Rule)
+  | show(name: Text)
+  | find(goal: Written, from: Text?)
+  | goal(Rule)
+  | goals
+  | search(goal: Int?, from: Text?)
+  | apply(name: Text, goal: Int?)
+  | use(hypothesis: Int, goal: Int?)
+  | back(savepoint: Int?)
+  | commit(name: Text)
+
+pub data Refused { word: Text }
+
+fn refused(word: Str) -> Refused { Refused { word } }
+
+// ## Text
+
+fn Written.text(self) -> Text {
+  if @arguments.is_empty() { return @name }
+  "{@name}({@arguments.map(argument => argument.text()).join(", ")})"
+}
+
+fn Rule.text(self) -> Text {
+  if @premises.is_empty() { return @conclusion.text() }
+  "{@premises.map(premise => premise.text()).join(", ")} => {@conclusion.text()}"
+}
+
+fn number_text(number: Int?) -> Text { number.map(n => " {n}") else "" }
+
+fn from_text(from: Text?) -> Text { from.map(name => " FROM {name}") else "" }
+
+pub fn Command.line(self) -> Text {
+  match self {
+    :add(name, rule) => "ADD {name} {rule.text()}"
+    :show(name) => "SHOW {name}"
+    :find(goal, from) => "FIND {goal.text()}{from_text(from)}"
+    :goal(rule) => "GOAL {rule.text()}"
+    :goals => "GOALS"
+    :search(goal, from) => "SEARCH{number_text(goal)}{from_text(from)}"
+    :apply(name, goal) => "APPLY {name}{number_text(goal)}"
+    :use(hypothesis, goal) => "USE {hypothesis}{number_text(goal)}"
+    :back(savepoint) => "BACK{number_text(savepoint)}"
+    :commit(name) => "COMMIT {name}"
+  }
+}
+
+// ## Unification
+
+type Bindings = Map<Text, Written>
+
+fn is_unknown(name: Str) -> Bool { name.starts_with("?") }
+
+fn Written.names(self) -> List<Text> { [@name] + @arguments.flat_map(argument => argument.names()) }
+
+fn Rule.names(self) -> List<Text> { (@premises + [@conclusion]).flat_map(term => term.names()) }
+
+fn Written.filled(self, bindings: Bindings) -> Written {
+  if bindings.get(@name) is some(value) { return value }
+  Written { name: @name, arguments: @arguments.map(argument => argument.filled(bindings)) }
+}
+
+fn Rule.filled(self, bindings: Bindings) -> Rule {
+  Rule {
+    premises: @premises.map(premise => premise.filled(bindings)),
+    conclusion: @conclusion.filled(bindings),
+  }
+}
+
+// Turns the variables into unknowns whose generation is the next after those in `names_in_use`.
+fn Rule.apart_from(self, names_in_use: [Text]) -> Rule {
+  latest = names_in_use.filter_map(name => name.cut('.').1?.to_int()).max() else 0
+  variables = @names().filter(name => name[0] is 'A'..='Z')
+  @filled(Map.of(variables, name => (name, Written { name: "?{name}.{latest + 1}" })))
+}
+
+fn first_difference(left: Written, right: Written) -> (Written, Written)? {
+  if left.name != right.name or left.arguments.size != right.arguments.size { return (left, right) }
+  for at, argument in left.arguments {
+    if first_difference(argument, right.arguments[at]) is some(pair) { return pair }
+  }
+
+  none
+}
+
+// Where two unknowns meet, it binds the left one.
+fn unifier(left: Written, right: Written) -> Bindings? {
+  var bindings = Bindings()
+  while first_difference(left.filled(bindings), right.filled(bindings)) is some((a, b)) {
+    (unknown, value) = if is_unknown(a.name) { (a, b) } else { (b, a) }
+    if not is_unknown(unknown.name) or value.names().has(unknown.name) { return none }
+    single: Bindings = Map.of_pairs([(unknown.name, value)])
+    for _, edit earlier in bindings { earlier = earlier.filled(single) }
+    bindings[unknown.name] = value
+  }
+
+  bindings
+}
+
+fn line_with(start: Str, bindings: Bindings) -> Text {
+  "{start}{bindings.map((name, value) => " {name} = {value.text()}").join(";")}\n"
+}
+
+// ## Sessions
+
+data Savepoint { rule: Rule, goals: List<Written>, applied: List<Text> }
+
+// One client's savepoints, of which there are none before its first GOAL.
+pub type Attempt { savepoints: List<Savepoint> = [] }
+
+pub fn Attempt.new() -> Attempt { Attempt {} }
+
+pub fn Attempt.is_finished(self) -> Bool { @savepoints.last()?.goals.is_empty() == true }
+
+fn Attempt.latest(self) -> Savepoint { @savepoints.last() else fail refused("no_session") }
+
+fn Savepoint.goal(self, number: Int?) -> Written {
+  @goals.get((number else 1) - 1) else fail refused("no_goal")
+}
+
+fn Savepoint.names(self) -> List<Text> { @rule.names() + @goals.flat_map(goal => goal.names()) }
+
+fn Attempt.progress(self) -> Text {
+  latest = @latest()
+  var reply = "savepoint {@savepoints.size - 1} {latest.rule.text()}\n"
+  for at, goal in latest.goals { reply += "goal {at + 1} {goal.text()}\n" }
+  reply + "OK"
+}
+
+fn Attempt.step(edit self, rule: Rule, number: Int?, lemma: Text?) -> Text {
+  var next = @latest()
+  bindings = unifier(rule.conclusion, next.goal(number)) else fail refused("no_fit")
+  at = (number else 1) - 1
+  goals = next.goals[..at] + rule.premises + next.goals[at + 1..]
+  next.goals = goals.map(goal => goal.filled(bindings))
+  next.rule = next.rule.filled(bindings)
+  if lemma is some(name) { next.applied.push_unique(name) }
+  @savepoints.push(next)
+  line_with("unifier", bindings) + @progress()
+}
+
+fn Rule.generalized(self) -> Rule {
+  var rule = self, number = 0
+  while rule.names().filter(name => is_unknown(name)) is [unknown, ..] {
+    number += 1
+    if not rule.names().has("V{number}") {
+      rule = rule.filled(Map.of_pairs([(unknown, Written { name: "V{number}" })]))
+    }
+  }
+
+  rule
+}
+
+// ## The server
+
+data Entry { name: Text, rule: Rule, origin: Text }
+
+pub type Model { lemmas: List<Entry> = [] }
+
+pub fn Model.new() -> Model { Model {} }
+
+fn Model.lemma(self, name: Str) -> Entry {
+  @lemmas.first_where(lemma => lemma.name == name) else fail refused("no_lemma")
+}
+
+fn Model.store(edit self, name: Text, rule: Rule, origin: Text) {
+  if rule.names().any(part => is_unknown(part)) { fail refused("has_unknowns") }
+  if @lemmas.any(lemma => lemma.name == name) { fail refused("name_taken") }
+  @lemmas.push(Entry { name, rule, origin })
+}
+
+fn Model.show(self, name: Str) -> Text {
+  lemma = @lemma(name)
+  "lemma {name} {lemma.rule.text()}\n{lemma.origin}\nOK"
+}
+
+fn Model.scan(self, goal: Written, names_in_use: [Text], from: Text?) -> Text {
+  var reply = ""
+  for lemma in @lemmas.sorted_by(lemma => lemma.name[..]) {
+    if from is some(start) and lemma.name < start { continue }
+    bindings = unifier(lemma.rule.apart_from(names_in_use).conclusion, goal) else continue
+    reply += line_with("match {lemma.name}", bindings)
+  }
+
+  reply + "OK"
+}
+
+pub fn Model.reply(edit self, edit attempt: Attempt, command: Command) -> Text {
+  match command {
+    :add(name, rule) => {
+      @store(name, rule, "assumed")
+      "OK"
+    }
+    :show(name) => @show(name)
+    :find(goal, from) => @scan(goal, goal.names(), from)
+    :goal(rule) => {
+      attempt.savepoints = [Savepoint { rule, goals: [rule.conclusion], applied: [] }]
+      attempt.progress()
+    }
+    :goals => attempt.progress()
+    :search(goal, from) => @scan(attempt.latest().goal(goal), attempt.latest().names(), from)
+    :apply(name, goal) => {
+      names_in_use = attempt.latest().names()
+      attempt.step(@lemma(name).rule.apart_from(names_in_use), goal, name)
+    }
+    :use(number, goal) => {
+      hypothesis = attempt.latest().rule.premises.get(number - 1) else fail refused("no_hypothesis")
+      attempt.step(Rule { premises: [], conclusion: hypothesis }, goal, none)
+    }
+    :back(savepoint) => {
+      if attempt.savepoints.is_empty() { fail refused("no_session") }
+      to = savepoint else (attempt.savepoints.size - 2)
+      if attempt.savepoints.get(to) is none { fail refused("no_savepoint") }
+      attempt.savepoints.truncate(to + 1)
+      attempt.progress()
+    }
+    :commit(name) => {
+      latest = attempt.latest()
+      if not latest.goals.is_empty() { fail refused("open_goals") }
+      @store(
+        name,
+        latest.rule.generalized(),
+        "proved" + latest.applied.map(used => " {used}").join(""),
+      )
+      @show(name)
+    }
+  }
+}

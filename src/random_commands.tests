@@ -1,0 +1,55 @@
+// Commands for the model's test. They use so few names that lemmas often fit, and unknowns clash.
+import random { Rng }
+import ./model { Attempt, Command, Rule, Written }
+
+const lemma_leaves: List<Text> = ["X", "X", "Y", "Y", "V1", "0"]
+const goal_leaves: List<Text> = ["?x", "?y", "?X.1", "?Y.1", "?Y.2", "X", "V1", "0"]
+const lemma_names: List<Text> = ["a", "b", "c", "d", "e", "f", "B", "a.1"]
+
+fn pick(edit rng: Rng, names: [Text]) -> Text { names[rng.below(names.size)] }
+
+fn term(edit rng: Rng, leaves: [Text], depth: Int = 2) -> Written {
+  if depth <= 0 or rng.chance(if depth == 2 { 0.2 } else { 0.8 }) {
+    return Written { name: pick(edit rng, leaves) }
+  }
+
+  arity = 1 + rng.below(2)
+
+  // allow(deep-input): it starts at a depth of 2.
+  Written { name: "f", arguments: List.filled_by(arity, _ => term(edit rng, leaves, depth - 1)) }
+}
+
+fn rule(edit rng: Rng, leaves: [Text]) -> Rule {
+  count = [0, 0, 1, 1, 2, 3][rng.below(6)]
+  premises = List.filled_by(count, _ => term(edit rng, leaves))
+  Rule { premises, conclusion: term(edit rng, leaves) }
+}
+
+fn number(edit rng: Rng) -> Int? {
+  if rng.chance(0.5) { none } else { [0, 1, 1, 2, 2, 3][rng.below(6)] }
+}
+
+fn page_start(edit rng: Rng) -> Text? {
+  if rng.chance(0.7) { none } else { pick(edit rng, lemma_names) }
+}
+
+pub fn addition(edit rng: Rng) -> Command {
+  :add(pick(edit rng, lemma_names), rule(edit rng, lemma_leaves))
+}
+
+// Any command at all, though a finished attempt is mostly committed or replaced.
+pub fn next(edit rng: Rng, attempt: Attempt) -> Command {
+  match rng.below(if attempt.is_finished() and rng.chance(0.8) { 4 } else { 26 }) {
+    0..=1 => :commit(pick(edit rng, lemma_names))
+    2..=4 => :goal(rule(edit rng, goal_leaves))
+    5 => addition(edit rng)
+    6 => :add(pick(edit rng, lemma_names), rule(edit rng, goal_leaves))
+    7 => :show(pick(edit rng, lemma_names))
+    8 => :find(term(edit rng, goal_leaves), page_start(edit rng))
+    9 => :goals
+    10..=11 => :search(number(edit rng), page_start(edit rng))
+    12..=13 => :back(number(edit rng))
+    14..=17 => :use(number(edit rng) else 1, number(edit rng))
+    else => :apply(pick(edit rng, lemma_names), number(edit rng))
+  }
+}
