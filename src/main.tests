@@ -98,6 +98,21 @@ test "a lemma that can't be saved isn't there for later requests" {
   })
 }
 
+test "whatever fails during a save, earlier lemmas are kept, and the reply tells the truth" {
+  with_server(() => {
+    expect send("ann", "ADD a q(X) => p(X)") == "OK"
+    reply = simulate(() => send("ann", "ADD b r"))
+    wait(1m)  // This lets a slow save end.
+    power_loss()
+    start([])
+
+    expect send("bob", "SHOW a") == "lemma a q(X) => p(X)\nassumed\nOK"
+    expect send("bob", "FIND p(0)") == "match a ?X.1 = 0\nOK"
+    was_saved = refusal("bob", "SHOW b") is none
+    expect if was_saved { not reply.starts_with("ERR not_saved") } else { reply != "OK" }
+  })
+}
+
 // ## Searching
 
 test "FIND lists the lemmas that fit, with their substitutions" {

@@ -15,8 +15,8 @@ PORT = int(os.environ["PORT"])
 
 
 @contextmanager
-def running_server():
-    command = [os.environ["PROGRAM"], "--listen", f"127.0.0.1:{PORT}"]
+def running_server(*options):
+    command = [os.environ["PROGRAM"], "--listen", f"127.0.0.1:{PORT}", *options]
     server = subprocess.Popen(command, stdout=subprocess.PIPE)
     try:
         assert server.stdout.readline().startswith(b"listening on")
@@ -162,8 +162,11 @@ def main():
         Client().ask("FIND " + "s(" * 200_000, ending="ERR syntax")
         Client().ask("FIND " + "s(" * 300_000, ending="ERR too_long")
 
+    assert os.stat("data").st_mode & 0o077 == 0, "other users can reach the lemmas"
+    os.rename("data", "moved")
+
     # The first server was killed, so all that this one knows comes from the disk.
-    with running_server() as server:
+    with running_server("--data", "moved") as server:
         client = Client()
         for name, term in largest.items():
             shown = client.ask(f"SHOW {name}_again")

@@ -1,0 +1,33 @@
+import server/saved_state { fake_tx, run_rules }
+import ./syntax { parse_statement }
+
+fn lemma_of(statement: Str, origin: Origin = :assumed) -> Lemma {
+  Lemma { statement: parse_statement(statement), origin }
+}
+
+// Whether the store lets this be done to a library whose one lemma is `a`.
+fn is_allowed(change: fn(edit Library)) -> Bool {
+  var before = Library(), tx = fake_tx("", Moment.epoch())
+  before.insert("a", lemma_of("p"))
+  var after = copy before
+  change(edit after)
+  run_rules(before, after, edit tx)
+  tx.broken_rule is none
+}
+
+expect is_allowed((edit saved) => saved.insert("b", lemma_of("q")))
+expect not is_allowed((edit saved) => saved.lemmas.put("a", lemma_of("q")))
+expect not is_allowed((edit saved) => saved.lemmas.put("a", lemma_of("p", :proved([]))))
+expect not is_allowed((edit saved) => saved.lemmas.remove("a"))
+
+// Lemmas are already on disk in this form, so a later build has to go on reading it.
+test "a statement is saved as its text" {
+  text = "le(N', nat.zero), p => 0"
+  statement = Statement {
+    premises: [:compound("le", [:variable("N'"), :compound("nat.zero", [])]), :compound("p", [])],
+    conclusion: :compound("0", []),
+  }
+
+  expect statement.stand_in() == text
+  expect Statement.from_stand_in(text) == statement
+}
