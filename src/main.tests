@@ -2,7 +2,7 @@
 import random
 import tasks
 import server/scenarios {
-  checkpoint, power_loss, send_sigterm, set_disk_fault, start, wait, write_bytes,
+  checkpoint, close, power_loss, send_sigterm, set_disk_fault, start, wait, write_bytes,
 }
 import ./model { Attempt, Model }
 import ./random_commands
@@ -40,6 +40,41 @@ test "a syntax error says where it is, and leaves the connection open" {
   with_server(() => {
     expect send("ann", "ADD a p(x,)") == "ERR syntax column 11: expected a name"
     expect send("ann", "\r\nadd a p(x)\r") == "OK"
+  })
+}
+
+// Otherwise a missing comma would store a lemma's first premise as a fact, for good.
+test "a request with anything left over isn't run" {
+  with_server(() => {
+    send_all("ann", ["GOAL p => p", "USE 1"])
+    for request in ["ADD a p q => r", "COMMIT a b", "BACK 0 1", "FIND p TO a", "FIND p FROM a b"] {
+      expect refusal("ann", request) == "syntax"
+    }
+
+    expect send("ann", "COMMIT a") == "lemma a p => p\nproved\nOK"
+  })
+}
+
+test "a line may have 512 KiB, and a longer one closes the connection" {
+  with_server(() => {
+    expect send("ann", "ADD a p".pad_end(512 * 1024)) == "OK"
+    reply = write_bytes("ann", "ADD b p".pad_end(512 * 1024 + 1) + "\n", 10s)
+    expect reply.bytes().starts_with("ERR too_long ") and reply.is_closed()
+    expect refusal("bob", "SHOW b") == "no_lemma"
+  })
+}
+
+test "a session ends with its connection, or after 8 hours of silence" {
+  with_server(() => {
+    stated = send("ann", "GOAL p")
+    send_all("bob", ["GOAL q"])
+    close("bob")
+    expect refusal("bob", "GOALS") == "no_session"
+
+    wait(7h + 50m, jumps: 10)
+    expect send("ann", "GOALS") == stated
+    wait(8h + 10m, jumps: 10)
+    expect write_bytes("ann", "", 1s).is_closed()
   })
 }
 

@@ -10,3 +10,9 @@ test "a session's memory is limited, and going back frees it" {
   session.advance(session.current())
   expect session.steps() == 49
 }
+
+test "hypotheses count toward a session's memory" {
+  var session = Session(parse_statement("p(a" + ", a".repeat(2_496) + ") => q"))
+  for _ in 0..99 { session.advance(session.current()) }
+  expect session.advance(session.current()) fails :too_many_steps
+}
