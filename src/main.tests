@@ -133,6 +133,13 @@ test "a lemma that can't be saved isn't there for later requests" {
   })
 }
 
+test "a lemma whose sync failed may be on disk, so it isn't said to be unsaved" {
+  with_server(() => {
+    set_disk_fault(:error)
+    expect refusal("ann", "ADD a p") == "maybe_saved"
+  })
+}
+
 test "whatever fails during a save, earlier lemmas are kept, and the reply tells the truth" {
   with_server(() => {
     expect send("ann", "ADD a q(X) => p(X)") == "OK"
@@ -298,6 +305,13 @@ test "a committed lemma survives a power failure, and others can find it and bui
     expect send("bob", "FIND le(0, s(1))").starts_with("match le_step ?A.1 = 0; ?B.1 = 1\n")
     send_all("bob", ["GOAL le(0, ?n)", "APPLY le_trans", "BACK", "APPLY le_step", "APPLY le_succ"])
     expect send("bob", "COMMIT two") == "lemma two le(0, s(s(0)))\nproved le_step le_succ\nOK"
+  })
+}
+
+test "a commit names each lemma once, in the order of first use" {
+  with_server(() => {
+    send_all("ann", ["ADD b q, q => p", "ADD a q", "GOAL p", "APPLY b", "APPLY a", "APPLY a"])
+    expect send("ann", "COMMIT c") == "lemma c p\nproved b a\nOK"
   })
 }
 
