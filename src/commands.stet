@@ -3,6 +3,7 @@ import cores
 import tasks
 import server/rules
 import server/saved_state
+import ./derivations { Derivation }
 import ./library { database, Library }
 import ./protocol { Request, SessionRequest }
 import ./refusal { Refusal }
@@ -27,6 +28,7 @@ pub fn run(edit session: Session?, request: Request) -> Text {
 
   claim if succeeds and request is :find(goal, from) { find(goal, _, from) returned result }
   claim if request is :goal(statement) { succeeds and session == Session(statement) }
+  claim if succeeds and request is :in_session(inner) { run_in_session(_, inner) returned result }
 
   match request {
     :add(name, statement) => {
@@ -70,6 +72,14 @@ fn run_in_session(edit session: Session, request: SessionRequest) -> Text {
   claim if succeeds and request is :back(to) {
     session.steps() == (to else (earlier.steps() - 1))
       and session.savepoints.is_prefix_of(earlier.savepoints)
+  }
+
+  // A step's reply has that step's own substitution.
+  claim if succeeds {
+    (every Derivation.apply returned step { result == replies.step(step.bindings, session) })
+      and every Derivation.use_hypothesis returned step {
+        result == replies.step(step.bindings, session)
+      }
   }
 
   derivation = session.current()
