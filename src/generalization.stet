@@ -60,6 +60,8 @@ pub fn bindings_for(statement: Statement) -> Substitution {
     invariant every done in unknowns { _rest.has(done) or bindings.has(done) }
     invariant every _, value in bindings { value is :variable(name) and not variables.has(name) }
     invariant is_one_to_one(bindings)
+
+    // The numbers only go up, which is why no name is given twice.
     invariant every _, value in bindings {
       value is :variable(name)
         and name.size >= 1
@@ -69,7 +71,6 @@ pub fn bindings_for(statement: Statement) -> Substitution {
 
     number += 1
     while variables.has("V{number}") { number += 1 }
-    proof int_reads_back(number, 0)
     bindings[unknown] = :variable("V{number}")
   }
 

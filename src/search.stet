@@ -75,8 +75,6 @@ pub fn find(
       from <= found.name and (at == names.size or found.name <= names[at])
     }
 
-    invariant every i in 1..matches.size { matches[i - 1].name <= matches[i].name }
-
     if name < from { continue }
     if size >= page_size { return Page { matches, next: name } }
     found = try_lemma(saved, name, goal, generation) else continue

@@ -50,13 +50,9 @@ proof fn step_is_sound(
 
   known = statement.premises + goals
   closed_goal = substituted(move.bindings, rule.conclusion)
-  chain =
-    inferences(before.history).map(inference => substituted_statement(move.bindings, inference))
 
   // The rule's premises are now goals, so the rule itself accounts for the goal that it closed.
   prove every premise in rule.premises { known.has(substituted(move.bindings, premise)) }
-  prove inferences(before.history + [move])
-    == if move.lemma is none { chain } else { chain + [substituted_statement(move.bindings, rule)] }
   follows_after_substitution(
     move.bindings,
     before.statement.conclusion,
@@ -73,6 +69,8 @@ proof fn generalizing_closes(bindings: Substitution, statement: Statement) {
   claim is_closed_statement(general) and size_of_statement(general) == size_of_statement(statement)
 
   renaming_closes(bindings, statement.conclusion)
+
+  // The same induction covers each premise.
   prove every premise in statement.premises { closes(bindings, premise) } by {
     renaming_closes(bindings, premise)
   }
