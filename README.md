@@ -68,22 +68,34 @@ A search lists `match name substitution` in order of name. A long list stops at 
 A name may have 100 characters, and a line 512 KiB. A statement, a substitution and the list of open goals may each have 4,000 symbols, and a session's savepoints 250,000 in all. A search or a step may take 30 seconds.
 
 ## What's proved
+Searching:
 - Each substitution that a search or a step returns makes the conclusion and the goal identical. It binds no unknown to a term that contains it, even indirectly.
-- Unless it gives up for size, unification finds a substitution whenever there is one, and finds the most general.
-- If any substitution makes a stored lemma fit the goal, the page of the search that covers its name lists it, as a match or as undecided.
+- Unification ends. Unless it gives up for size, it finds a substitution whenever there is one, and finds the most general.
+- If any substitution makes a stored lemma fit the goal, the page of the search that covers its name lists it, as a match or as undecided. The lemma's unknowns are kept apart from the goal's, so a clash of names can't hide it.
+- A page is in order of name, and one that says there's more isn't empty.
+
+Deriving:
+- A step puts the lemma's premises in the goal's place, and fills in unknowns everywhere. It fills in no more than it has to, and the lemma's unknowns are kept apart from those in the statement and the open goals.
+- A lemma or a hypothesis that unifies with the goal is never said not to fit, though a limit may still refuse the step.
+- When `FIND`, `SEARCH`, `APPLY`, `USE` or `BACK` succeeds, it has acted on the goal, lemma, hypothesis or savepoint that the parsed request names.
+- Going back restores that savepoint exactly, and a step never changes an earlier one. A request that's refused leaves the session as it was.
+
+Storing:
 - `COMMIT` saves nothing while a goal is open, and `ADD` marks its lemma as assumed.
-- A step puts the lemma's premises in the goal's place, and fills in unknowns everywhere. A committed conclusion follows from its premises, by instances of the lemmas that were applied.
-- Going back restores that savepoint exactly, and a step never changes an earlier one.
-- No request changes or removes a stored lemma, or stores one without indexing it.
+- A committed conclusion follows from its premises, by instances of the lemmas that were applied, and those are the lemmas that it names. It's the session's own statement, with a different new variable for each unknown, and has at most 4,000 symbols.
+- `ADD` and `COMMIT` succeed only after the store has confirmed the change.
+- No request changes or removes a stored lemma, stores one without indexing it, or stores one that has an unknown. The library refuses a lemma only for an unknown or a name that's taken.
 
-Those proofs are about calls that return, and take the storage library's tables on trust.
+Those proofs start at a parsed request, and stop where its answer is turned into text. They're about calls that don't panic or run out of memory, and take the storage library on trust. That no lemma is changed or removed is also checked on every save.
 
-The rest is only tested:
-- Reading and writing text, which is also how statements are saved, and that each command passes on the right lemma, goal and savepoint.
-- That unification ends, that it gives up only past the size limit, and that fair steps and commits are accepted.
-- That a lemma's new unknowns are kept apart from the session's, and that paging lists each lemma once.
-- The list of names after `proved`.
-- That a confirmed lemma survives a crash, a power failure or a bad disk.
+## What's only tested
+- Reading requests and writing replies, the word that a refusal gives, what `SHOW` and `GOALS` show, and that each connection has its own session. Random commands from two clients are compared with a plain model of the protocol, in src/model.tests.
+- That a statement, which is saved as text, reads back the same.
+- That a lemma is undecided, or unification gives up, only past the size limit.
+- That paging comes to an end and lists each lemma once, and that the names after `proved` come once each, in order of use.
+- The limits on names, lines, savepoints and silence, and that requests within them are accepted.
+- That a step that's out of time is refused. No test waits for the 30 seconds themselves.
+- That a confirmed lemma survives a crash, a power failure or a bad disk, and that one that's `not_saved` isn't there.
 
 ## The code
 In src/, `terms`, `substitutions` and `unification` are the logic, and `syntax` is its text. `shapes` is the discrimination tree, `library` saves it with the lemmas, and `search` uses both. `derivations`, `generalization` and `sessions` track a proof. `talk`, `protocol`, `commands` and `replies` serve a connection. The longer proofs are in src/proofs/.
