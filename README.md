@@ -76,7 +76,7 @@ Searching:
 
 Deriving:
 - A step puts the lemma's premises in the goal's place, and fills in unknowns everywhere. It fills in no more than it has to, and the lemma's unknowns are kept apart from those in the statement and the open goals.
-- A lemma or a hypothesis that unifies with the goal is never said not to fit, though a limit may still refuse the step.
+- A derivation takes any lemma or hypothesis that unifies with the goal, unless it gives up for size. That `APPLY` and `USE` then accept the step is only tested.
 - When `FIND`, `SEARCH`, `APPLY`, `USE` or `BACK` succeeds, it has acted on the goal, lemma, hypothesis or savepoint that the parsed request names.
 - Going back restores that savepoint exactly, and a step never changes an earlier one. A request that's refused leaves the session as it was.
 
