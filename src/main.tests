@@ -78,6 +78,16 @@ test "a session ends with its connection, or after 8 hours of silence" {
   })
 }
 
+test "a reply doesn't wait for the requests that were sent after it" {
+  with_server(() => {
+    send_all("ann", ["GOAL p => p", "USE 1"])
+    set_disk_fault(:slow(5s))
+    expect send("ann", "ADD a q\nCOMMIT b\nADD c r") == "OK"
+    expect write_bytes("ann", "", 10s).bytes() == "lemma b p => p\nproved\nOK\n"
+    expect write_bytes("ann", "", 10s).bytes() == "OK\n"
+  })
+}
+
 test "a shutdown doesn't wait for an idle client" {
   with_server(() => {
     expect send("ann", "ADD a p") == "OK"
