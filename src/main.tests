@@ -247,6 +247,14 @@ test "a session searches, applies, and backs out of a dead end" {
   })
 }
 
+test "a goal that the server shows can be sent back, even after the largest generation" {
+  with_server(() => {
+    send_all("ann", ["ADD a q(X, Y) => p(X)", "GOAL p(f(?Y.1, ?Y.4294967295))"])
+    shown = send("ann", "APPLY a").lines()[2].trim_prefix("goal 1 ")
+    expect send("bob", "GOAL {shown}") == "savepoint 0 {shown}\ngoal 1 {shown}\nOK"
+  })
+}
+
 test "USE closes the goal that it's given, with the hypothesis that it's given" {
   with_server(() => {
     send_all("ann", ["ADD b q, r => t", "GOAL r, q => t", "APPLY b"])
