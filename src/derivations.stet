@@ -57,7 +57,7 @@ pub spec fn Derivation.is_apart_from(self, generation: Generation) -> Bool {
 
 // The generation that the next lemma's variables get.
 pub fn Derivation.fresh_generation(self) -> Generation {
-  claim @is_apart_from(result)
+  claim @is_apart_from(result) and result <= terms.max_generation
 
   terms.fresh_generation_for(@statement.premises + [@statement.conclusion] + @goals)
 }

@@ -51,7 +51,7 @@ test "a name has at most 100 characters" {
 expect parse_statement("even(Nat.zero)") fails scan.ParseError { .. }
 
 test "the unknown that's made from any variable reads back" {
-  opened = parse_statement(each("X", "X1'", "X".repeat(100))).open(12)
+  opened = parse_statement(each("X", "X1'", "X".repeat(100))).open(each(12, terms.max_generation))
   expect parse_statement(statement_text(opened)) == opened
 }
 

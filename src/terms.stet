@@ -8,6 +8,9 @@ pub const max_size = 4_000
 
 pub type Generation = u64
 
+// The largest that a request may have. Generation is wider, but it's part of the saved layout.
+pub const max_generation: Generation = u32.max_value()
+
 // A placeholder that unification may fill in. The generation tells apart the unknowns that come
 // from different uses of a lemma.
 pub data Unknown { name: Text, generation: Generation }
@@ -160,6 +163,9 @@ pub fn Term.fresh_generation(self) -> Generation {
   claim every unknown: Unknown {
     if occurs(unknown, self) { unknown.generation < result }
   }
+
+  // A client can send back the unknowns that get it.
+  claim result <= max_generation
 
   match self {
     :variable(_) => 1
