@@ -24,4 +24,4 @@
 - Commands may be in either case, but case matters in names. Blank lines are ignored.
 - A line that's too long, or doesn't begin with a command, closes the connection. Other errors leave it open.
 - Each page of a search sees the lemmas that were stored when that page was asked for.
-- The number after an unknown's dot may be at most 4294967295 in a request. A goal that uses that number gets replies with higher ones, which can't be sent back.
+- The number after an unknown's dot is at most 4294967295. A lemma's unknowns get the one after the highest in use, or the first that's free if that would be too high.

@@ -17,6 +17,12 @@ expect reply("eq(X, X)", "eq(?n, s(?n))") == "OK"
 expect reply("p(X)", "p(s(X))") == "match a ?X.1 = s(X)\nOK"
 expect reply("p(X)", "p(s(?X.1))") == "match a ?X.2 = s(?X.1)\nOK"
 
+// After the largest generation, they get the first that's free.
+expect reply("p(X)", "p(?X.4294967294)") == "match a ?X.4294967295 = ?X.4294967294\nOK"
+
+expect reply("p(X)", "p(f(?X.4294967295, ?X.2, ?y.1))")
+  == "match a ?X.3 = f(?X.4294967295, ?X.2, ?y.1)\nOK"
+
 test "a lemma whose substitution is too large is reported, and not dropped" {
   (left, right) = samples.doubling_pair(50)
   expect reply("eq(X, X)", "eq({left}, {right})") == "undecided a\nOK"

@@ -158,30 +158,46 @@ pub spec fn is_fresh(generation: Generation, term: Term) -> Bool {
   }
 }
 
-// A generation that's later than that of any unknown in the term.
+// A generation that the term doesn't use, and that a client can send back.
 pub fn Term.fresh_generation(self) -> Generation {
-  claim every unknown: Unknown {
-    if occurs(unknown, self) { unknown.generation < result }
-  }
+  claim is_fresh(result, self) and result <= max_generation
 
-  // A client can send back the unknowns that get it.
-  claim result <= max_generation
-
-  match self {
-    :variable(_) => 1
-    :unknown(unknown) => unknown.generation + 1
-    :compound(_, arguments) => fresh_generation_for(arguments)
-  }
+  fresh_generation_for([self])
 }
 
+// The generation after the latest in use. If there's none after it, this is the first that's free.
 pub fn fresh_generation_for(list: [Term]) -> Generation {
-  claim every term in list {
-    every unknown: Unknown {
-      if occurs(unknown, term) { unknown.generation < result }
+  claim every term in list { is_fresh(result, term) }
+  claim result <= max_generation
+
+  var in_use = Set<Generation>()
+  for at, term in list {
+    invariant every i in 0..at {
+      every unknown: Unknown {
+        if occurs(unknown, list[i]) { in_use.has(unknown.generation) }
+      }
     }
+
+    add_generations(edit in_use, term)
   }
 
-  var generation: Generation = 1
-  for term in list { generation = max(generation, term.fresh_generation()) }
+  var generation: u32 = u32.of((in_use.keys().max() else 0) + 1) else 1
+  while in_use.has(generation) { generation += 1 }
   generation
+}
+
+fn add_generations(edit in_use: Set<Generation>, term: Term) {
+  claim every generation: Generation {
+    if (old in_use).has(generation) { in_use.has(generation) }
+  }
+
+  claim every unknown: Unknown {
+    if occurs(unknown, term) { in_use.has(unknown.generation) }
+  }
+
+  match term {
+    :variable(_) => {}
+    :unknown(unknown) => in_use.add(unknown.generation)
+    :compound(_, arguments) => for argument in arguments { add_generations(edit in_use, argument) }
+  }
 }
