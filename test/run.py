@@ -147,6 +147,18 @@ def run_every_command(client, name, term):
     client.ask("BACK")
 
 
+def search_for_too_long(client):
+    """The index proposes each slow lemma, and it takes thousands of bindings to turn one down."""
+    variables = ", ".join(f"X{i}" for i in range(1_990))
+    client.ask("ADD refl eq(X, X)")
+    for i in range(1_000):
+        client.ask(f"ADD slow{i} eq(f({variables}, a), f({'c, ' * 1_990}b))")
+
+    # Only a much faster machine could try them all in one page's 30 seconds.
+    page = "\n".join(client.ask("FIND eq(?a, ?a)"))
+    assert re.fullmatch(r"match refl \?X\.1 = \?a(\nmore slow\d+)?", page), page
+
+
 def main():
     random.seed(1)
     lemmas = {f"lemma{i}": random_equation("XYZ01") for i in range(10_000)}
@@ -174,6 +186,9 @@ def main():
         compare_with_full_scan(client, lemmas)
         server.terminate()
         assert server.wait(timeout=20) == 0
+
+    with running_server("--data", "slow"):
+        search_for_too_long(Client())
 
 
 main()
