@@ -134,6 +134,11 @@ fn find(goal: Term, generation: Generation, from: Text) -> Text {
     }
   }
 
+  // A search that has got past its start isn't refused, or asking again would never get further.
+  claim if fails {
+    every search.try_lemma(_, tried) returned _ { tried == from }
+  }
+
   saved = database.state()
   take_turns(() => replies.page(search.find(saved.value, goal, generation, from)))
 }
