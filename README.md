@@ -63,7 +63,7 @@ A statement is `conclusion`, or `premise, premise => conclusion`. Names are made
 
 Goals and hypotheses are numbered from 1, and the first goal is the default. A reply is any lines of data, and then either `OK` or `ERR word message`. After `ERR maybe_saved`, or no reply, send the `ADD` or `COMMIT` again, and if the name is taken, use `SHOW` to see whether the lemma is yours.
 
-A search lists `match name substitution` in order of name. A long list stops at `more name`, and the same request with `FROM name` continues it. `undecided name` means that the substitution grew too large to tell whether that lemma fits.
+A search lists `match name substitution` in order of name. A long list stops at `more name`, and the same request with `FROM name` continues it. A search that runs out of time stops the same way, even if it has no match yet, or gets `ERR timed_out` if it got nowhere. `undecided name` means that the substitution grew too large to tell whether that lemma fits.
 
 A name may have 100 characters, and a line 512 KiB. A statement, a substitution and the list of open goals may each have 4,000 symbols, and a session's savepoints 250,000 in all. A search or a step may take 30 seconds.
 
@@ -72,7 +72,7 @@ Searching:
 - Each substitution that a search or a step returns makes the conclusion and the goal identical. It binds no unknown to a term that contains it, even indirectly.
 - Unification ends. Unless it gives up for size, it finds a substitution whenever there is one, and finds the most general.
 - If any substitution makes a stored lemma fit the goal, the page of the search that covers its name lists it, as a match or as undecided. The lemma's unknowns are kept apart from the goal's, so a clash of names can't hide it.
-- A page is in order of name, and one that says there's more isn't empty.
+- A page is in order of name, and the next starts at a later name in the index. A search that has got past its first name is never refused.
 
 Deriving:
 - A step puts the lemma's premises in the goal's place, and fills in unknowns everywhere. It fills in no more than it has to, and the lemma's unknowns are kept apart from those in the statement and the open goals.
@@ -92,9 +92,9 @@ Those proofs start at a parsed request, and stop where its answer is turned into
 - Reading requests and writing replies, the word that a refusal gives, what `SHOW` and `GOALS` show, and that each connection has its own session. Random commands from two clients are compared with a plain model of the protocol, in src/model.tests.
 - That a statement, which is saved as text, reads back the same.
 - That a lemma is undecided, or unification gives up, only past the size limit.
-- That paging comes to an end and lists each lemma once, and that the names after `proved` come once each, in order of use.
+- That paging lists each lemma once, that a page with no match says `more` only when time ran out, and that the names after `proved` come once each, in order of use.
 - The limits on names, lines, savepoints and silence, and that requests within them are accepted.
-- That a step that's out of time is refused. No test waits for the 30 seconds themselves.
+- That a step that's out of time is refused, and that a slow search ends its page.
 - That a confirmed lemma survives a crash, a power failure or a bad disk, and that one that's `not_saved` isn't there.
 
 ## The code

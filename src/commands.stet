@@ -140,7 +140,9 @@ fn find(goal: Term, generation: Generation, from: Text) -> Text {
   }
 
   saved = database.state()
-  take_turns(() => replies.page(search.find(saved.value, goal, generation, from)))
+  replies.page(
+    tasks.limit_waits(max_work_time, () => search.find(saved.value, goal, generation, from))
+  )
 }
 
 // Runs work that may be long, while the other sessions carry on.

@@ -1,5 +1,7 @@
 // Finds the lemmas that fit a goal. The index proposes them, and unification decides.
+import cores
 import ./library { Library }
+import ./refusal { Refusal }
 import ./shapes { has_shape }
 import ./substitutions { Substitution, unifies }
 import ./terms { Generation, is_fresh, opened, Term }
@@ -27,7 +29,7 @@ pub spec fn fits(
 }
 
 // Returns the matches whose names are `from` or later, in order. The lemmas' variables become
-// unknowns of `generation`.
+// unknowns of `generation`. Other tasks run meanwhile, and the page ends at the caller's deadline.
 pub fn find(
   saved: Library,
   goal: Term,
@@ -40,16 +42,21 @@ pub fn find(
 
   // Each substitution makes the conclusion and the goal identical, and binds no unknown to a term
   // that contains it.
-  claim every found in result.matches {
-    if found.bindings is some(bindings) {
-      fits(saved, found.name, goal, generation, bindings) and is_resolved(bindings)
+  claim if succeeds {
+    every found in result.matches {
+      if found.bindings is some(bindings) {
+        fits(saved, found.name, goal, generation, bindings) and is_resolved(bindings)
+      }
     }
   }
 
   // If any substitution makes a lemma fit, it's on the page that covers its name.
   claim every name: Text {
     every solution: Substitution {
-      if saved.is_indexed() and from <= name and fits(saved, name, goal, generation, solution) {
+      if succeeds
+          and saved.is_indexed()
+          and from <= name
+          and fits(saved, name, goal, generation, solution) {
         (result.next is some(next) and next <= name)
           or any found in result.matches { found.name == name }
       }
@@ -60,24 +67,49 @@ pub fn find(
     }
   }
 
-  // A page is in order, from its start to the next one's, and never just puts the search off.
-  claim every at in 1..result.matches.size {
-    result.matches[at - 1].name <= result.matches[at].name
+  // A page is in order, from its start to the next one's.
+  claim if succeeds {
+    (every at in 1..result.matches.size { result.matches[at - 1].name <= result.matches[at].name })
+      and every found in result.matches { from <= found.name <= (result.next else found.name) }
   }
 
-  claim every found in result.matches { from <= found.name <= (result.next else found.name) }
-  claim if page_size > 0 and result.next is not none { not result.matches.is_empty() }
+  // Paging comes to an end, because each page starts at a later name in the index than the last.
+  claim if succeeds and result.next is some(next) {
+    from < next and saved.candidates(goal).has(next)
+  }
+
+  // It's refused only if it has got no further than its start.
+  claim if fails {
+    every try_lemma(_, tried) returned _ { tried == from }
+  }
 
   var matches = List<Match>(), size = 0
-  names = saved.candidates(goal)
+  names = cores.compute(() => saved.candidates(goal)) else fail Refusal.timed_out
   for at, name in names {
     invariant every found in matches {
       from <= found.name and (at == names.size or found.name <= names[at])
     }
 
+    invariant every i in 0..at {
+      every solution: Substitution {
+        if from <= names[i] and fits(saved, names[i], goal, generation, solution) {
+          any found in matches { found.name == names[i] }
+        }
+      }
+    }
+
+    invariant every try_lemma(_, tried) returned _ {
+      from <= tried and (at == names.size or tried <= names[at])
+    }
+
     if name < from { continue }
-    if size >= page_size { return Page { matches, next: name } }
-    found = try_lemma(saved, name, goal, generation) else continue
+    if name > from and size >= page_size { return Page { matches, next: name } }
+    outcome = cores.compute(() => try_lemma(saved, name, goal, generation)) else {
+      if name == from { fail Refusal.timed_out }
+      return Page { matches, next: name }
+    }
+
+    found = outcome else continue
     size += found.size()
     matches.push(found)
   }

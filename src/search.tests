@@ -1,3 +1,4 @@
+import tasks
 import ./replies
 import ./samples { Sketch }
 import ./syntax
@@ -55,9 +56,36 @@ test "the pages together are just what a full scan finds" (
   var paged = List<Match>(), next: Text? = ""
   while next is some(from) {
     page = find(saved, goal, 1, from, page_size: 1 + extra_size)
+    expect page.next is none or not page.matches.is_empty()
     paged.extend(page.matches)
     next = page.next
   }
 
   expect paged == scanned
+}
+
+// Work takes no time in a test, so this ends a search after another task has had some turns.
+fn cut_short(saved: Library, goal: Term, turns: Int) -> Page {
+  tasks.cancel_when(
+    () => find(saved, goal, 1, ""),
+    () => {
+      for _ in 0..turns { _ = tasks.sleep(0s) }
+    },
+  )
+}
+
+expect cut_short(Library(), samples.term("p"), 0) fails :timed_out
+
+test "wherever a search is cut short, the next page has just the rest" (is_match: [Bool; 40]) {
+  var saved = Library(), expected = List<Text>()
+  for at, is_fit in is_match {
+    name = "lemma{at.zero_pad(2)}"
+    saved.assume(name, syntax.parse_statement(if is_fit { "eq(X, Y)" } else { "eq(X, X)" }))
+    if is_fit { expected.push(name) }
+  }
+
+  goal = samples.term("eq(0, 1)")
+  first = cut_short(saved, goal, each(1..5))
+  expect first.next is some(from)
+    and (first.matches + find(saved, goal, 1, from).matches).map(found => found.name) == expected
 }
