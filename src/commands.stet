@@ -14,6 +14,11 @@ import ./terms { Generation, is_fresh, Term }
 
 const max_work_time = 30s
 
+// The store gave this request that library.
+spec fn is_from_store(saved: Library) -> Bool {
+  any saved_state.Database<Library>.state(_) returned state { identical(state.value, saved) }
+}
+
 // Returns the reply, without its last newline.
 pub fn run(edit session: Session?, request: Request) -> Text {
   // A request that's refused, or that's only about the library, leaves the session as it was.
@@ -59,8 +64,9 @@ fn run_in_session(edit session: Session, request: SessionRequest) -> Text {
   }
 
   claim if succeeds and request is :apply(name, at) {
-    any Library.lemma(_, asked) returned stored {
-      asked == name
+    any Library.lemma(saved, asked) returned stored {
+      is_from_store(saved)
+        and asked == name
         and session.is_step_from(earlier, earlier.current().apply(stored.statement, at).after, name)
     }
   }
@@ -129,8 +135,8 @@ fn commit(session: Session, name: Text) -> Text {
 fn find(goal: Term, generation: Generation, from: Text) -> Text {
   proved require is_fresh(generation, goal)
   claim if succeeds {
-    any search.find(_, sought, _, start, _) returned page {
-      sought == goal and start == from and result == replies.page(page)
+    any search.find(searched, sought, _, start, _) returned page {
+      is_from_store(searched) and sought == goal and start == from and result == replies.page(page)
     }
   }
 

@@ -66,7 +66,11 @@ pub fn Library.candidates(self, goal: Term) -> List<Text> {
   @index.candidates(goal).sorted()
 }
 
-pub fn Library.lemma(self, name: Str) -> Lemma { @lemmas.get(name) else fail Refusal.no_lemma }
+pub fn Library.lemma(self, name: Str) -> Lemma {
+  claim if succeeds { @lemmas.row(name) == result } else { @lemmas.row(name) is none }
+
+  @lemmas.get(name) else fail Refusal.no_lemma
+}
 
 pub spec fn Library.accepts(self, name: Str, statement: Statement) -> Bool {
   @lemmas.row(name) is none and is_closed_statement(statement)
