@@ -33,7 +33,14 @@ pub fn run(edit session: Session?, request: Request) -> Text {
 
   claim if succeeds and request is :find(goal, from) { find(goal, _, from) returned result }
   claim if request is :goal(statement) { succeeds and session == Session(statement) }
-  claim if succeeds and request is :in_session(inner) { run_in_session(_, inner) returned result }
+
+  // A session's command runs on the caller's own session, and what it does there is kept.
+  claim before run_in_session(started, _) { identical(old session, some(started)) }
+  claim if succeeds and request is :in_session(inner) {
+    any run_in_session(ended, asked) returned reply {
+      asked == inner and reply == result and identical(session, some(ended))
+    }
+  }
 
   match request {
     :add(name, statement) => {
@@ -79,6 +86,8 @@ fn run_in_session(edit session: Session, request: SessionRequest) -> Text {
     session.steps() == (to else (earlier.steps() - 1))
       and session.savepoints.is_prefix_of(earlier.savepoints)
   }
+
+  claim if succeeds and request is :commit(name) { commit(earlier, name) returned result }
 
   // A step's reply has that step's own substitution.
   claim if succeeds {
