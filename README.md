@@ -81,7 +81,7 @@ Deriving:
 - Going back restores that savepoint exactly, and a step never changes an earlier one. A request that's refused leaves the session as it was.
 
 Storing:
-- `COMMIT` saves nothing while a goal is open, and `ADD` marks its lemma as assumed.
+- Only `ADD` and `COMMIT` store anything. `COMMIT` saves nothing while a goal is open, and `ADD` marks its lemma as assumed.
 - A committed conclusion follows from its premises, by instances of the lemmas that were applied, and those are the lemmas that it names. It's the session's own statement, with a different new variable for each unknown, and has at most 4,000 symbols.
 - `ADD` and `COMMIT` succeed only after the store has confirmed the change.
 - No request changes or removes a stored lemma, stores one without indexing it, or stores one that has an unknown. The library refuses a lemma only for an unknown or a name that's taken.

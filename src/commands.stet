@@ -31,6 +31,16 @@ pub fn run(edit session: Session?, request: Request) -> Text {
     Library.assume(_, name, statement) returned _ and saved_state.Database.change returned _
   }
 
+  // Nothing is stored but what an ADD states, or what the session of a COMMIT has finished.
+  claim before saved_state.Database.change { request is :add(_, _) | :in_session(:commit(_)) }
+  claim before Library.assume(_, name, statement) { request == :add(name, statement) }
+  claim before Library.commit(_, name, theorem, _) {
+    request == :in_session(:commit(name))
+      and old session is some(started)
+      and started.current().goals.is_empty()
+      and theorem == started.current().finish()
+  }
+
   claim if succeeds and request is :find(goal, from) { find(goal, _, from) returned result }
   claim if request is :goal(statement) { succeeds and session == Session(statement) }
 

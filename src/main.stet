@@ -7,8 +7,13 @@ import system
 import tasks
 import server/listener
 import server/saved_state
-import ./library { database }
+import ./commands
+import ./library { database, Library }
 import ./talk
+
+// No lemma is stored behind the back of the claims on commands.run.
+claim never uses saved_state.Database.change except [commands.run]
+claim never uses Library.insert except [Library.assume, Library.commit]
 
 data Options is cli.Cli {
   listen: net.Address,  // where clients connect
