@@ -38,3 +38,17 @@ test "an unknown finds each lemma exactly once" (conclusions: List<Sketch>) {
   for at, conclusion in conclusions { tree.add(names[at], conclusion.term()) }
   expect tree.candidates(samples.term("?x")).sorted() == names.sorted()
 }
+
+// The tree is saved and never rebuilt, so a build that filed lemmas another way would miss the old
+// ones. The claims can't tell, since they share first_step with the code.
+test "a conclusion is filed as it is in the trees that are already on disk" {
+  var tree = Tree()
+  tree.add("a", samples.term("le(X, s(0))"))
+  tree.add("b", samples.term("le(Y, Y)"))
+
+  edges = tree.children.all()
+    .to_list()
+    .map((((parent, label), child)) => "{parent} {label.symbol}/{label.arity} {child}")
+  expect edges == ["0 le/2 1", "1 */0 2", "2 */0 5", "2 s/1 3", "3 0/0 4"]
+  expect tree.names.all().keys() == [(4, "a"), (5, "b")]
+}
