@@ -72,7 +72,7 @@ Searching:
 - Each substitution that a search or a step returns makes the conclusion and the goal identical. It binds no unknown to a term that contains it, even indirectly.
 - Unification ends. Unless it gives up for size, it finds a substitution whenever there is one, and finds the most general.
 - If any substitution makes a stored lemma fit the goal, the page of the search that covers its name lists it, as a match or as undecided. The lemma's unknowns are kept apart from the goal's, so a clash of names can't hide it.
-- A page is in order of name, and the next starts at a later name in the index. A search that has got past its first name is never refused.
+- A page is in order of name, and the next starts at a later name in the index. A search that has tried a lemma beyond its starting name isn't refused.
 
 Deriving:
 - A step puts the lemma's premises in the goal's place, and fills in unknowns everywhere. It fills in no more than it has to, and the lemma's unknowns are kept apart from those in the statement and the open goals.
@@ -90,7 +90,7 @@ Those proofs start at a parsed request, and stop where its answer is turned into
 
 ## What's only tested
 - Reading requests and writing replies, the word that a refusal gives, what `SHOW` and `GOALS` show, and that each connection has its own session. Random commands from two clients are compared with a plain model of the protocol, in src/model.tests.
-- That a statement, which is saved as text, reads back the same.
+- That a statement, which is saved as text, reads back the same, and that the index is laid out as earlier builds saved it.
 - That a lemma is undecided, or unification gives up, only past the size limit.
 - That paging lists each lemma once, that a page with no match says `more` only when time ran out, and that the names after `proved` come once each, in order of use.
 - The limits on names, lines, savepoints and silence, and that requests within them are accepted.
