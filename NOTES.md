@@ -1,24 +1,34 @@
 # Notes
 
 ## Open questions
-- **Who may write?** SPEC.md names no accounts, so there's no sign-in. Anyone who can reach the port can store a lemma, and can fill the library.
-- **Can a lemma be withdrawn?** SPEC.md doesn't say. Proofs rest on earlier lemmas, so none is ever changed or removed, even one with a typing mistake.
-- **Is a stored lemma true?** The server can't know. One that's stored without a derivation is marked `assumed`, and `proved` means that it follows from the lemmas that were applied.
-- **Which logic?** Terms are first-order, with no binders, types or equations. So `add(a, b)` doesn't fit `add(b, a)`.
-- **How much may one client use?** There are no quotas. Given a large lemma, under 1 KB of requests makes a session hold 45 MB, though connections are admitted at 1 MB each. When memory runs short, large sessions are cut off with no reply. One finished session can also `COMMIT` a 400 KB lemma under name after name, which filled a 512 MB server for good in 2 seconds. The alternatives are sign-in with quotas, or far fewer connections and smaller limits.
-- **Are 4,000 symbols enough?** SPEC.md gives no limit, but a substitution can double with each unknown. A lemma whose substitution is over the limit is listed as `undecided` and can't be applied, even if it fits. Lifting that needs terms with shared parts, in the replies too.
-- **How large will the library be?** Each page gathers and sorts all of the index's candidates again. With 200,000 lemmas, a narrow search takes 4 ms, but each of the 360 or so pages of `FIND ?x` takes about a second. Listing in the tree's order would avoid that, but give up the order by name.
+None.
 
 ## Rules that must always hold
 1. A substitution that I'm given makes the lemma's conclusion and my goal identical.
 2. No variable is ever bound to a term that contains it.
-3. A search misses no lemma that trying every lemma would have found.
+3. A search misses no standing lemma that trying every lemma would have found.
 4. A derivation with open goals never commits as proved.
 5. What I commit follows from the lemmas that I applied.
 6. Going back to a savepoint gives me exactly what I had there, and a step that's refused changes nothing.
-7. A lemma that the server has confirmed is never lost or changed.
+7. A confirmed lemma's name and statement are never lost or changed, and no confirmed withdrawal, restoration or new proof is lost.
+8. No standing lemma ever rests on a withdrawn one, whatever other connections are doing, and after any crash.
+9. No lemma ever rests on itself.
 
 ## Other rules
+The owner has decided these:
+- Callers are trusted, so there's no sign-in or quota, and anyone may store, withdraw or restore a lemma. One client can fill the library or the memory, and when memory runs short, large sessions are cut off with no reply.
+- `assumed` marks a lemma that was stored without a derivation, and `proved` means that it follows from the lemmas that were applied. Neither says that it's true.
+- Terms are first-order, with no binders, types or equations. So `add(a, b)` doesn't fit `add(b, a)`.
+- The limit is 4,000 symbols. A lemma whose substitution is over it is listed as `undecided` and can't be applied, even if it fits.
+- Searches are in order of name, though each page then gathers and sorts all of the index's candidates again.
+
+Withdrawing and repairing:
+- A lemma is `withdrawn` from its `WITHDRAW` until its `RESTORE`. Otherwise it's `suspended` while it rests on a withdrawn one, and else `standing`. Only standing lemmas are found, applied or named in a new proof.
+- `COMMIT` checks `open_goals`, then `not_standing`, then `name_taken`. It may replace the proof of a suspended lemma that has exactly its statement. The old proof isn't kept, so a later `RESTORE` doesn't bring it back.
+- `APPLY` checks `no_session`, then `no_lemma`, then `not_standing`, and then the goal.
+- With 50,000 lemmas and proofs 10,000 deep, tracing, withdrawing, restoring and repairing each answer within a few seconds, and a narrow search is no slower for what's withdrawn.
+
+Sessions and requests:
 - A session belongs to its connection, and isn't saved. It ends when that closes, or after 8 hours of silence. It also ends if a line takes over a minute to arrive, or a reply can't be sent for a minute.
 - Requests may be sent without waiting, and each is answered before the next is run. Once a reply can't be delivered, the rest aren't run.
 - `COMMIT` leaves the session as it was, whether or not it succeeds.
