@@ -1,6 +1,7 @@
 // The saved lemmas and their index, which all sessions share.
 import server/saved_state
 import server/store
+import ./dependencies { Lemmas }
 import ./derivations { Theorem }
 import ./refusal { Refusal }
 import ./shapes { has_shape }
@@ -10,10 +11,14 @@ pub type Origin = assumed | proved(lemmas_used: List<Text>)
 
 pub data Lemma { statement: Statement, origin: Origin }
 
-pub type Library {
-  pub readonly lemmas: store.Table<Text, Lemma> = store.Table(),
-  index: shapes.Tree = shapes.Tree(),
+pub fn Lemma.lemmas_used(self) -> [Text] {
+  match @origin {
+    :assumed => []
+    :proved(lemmas_used) => lemmas_used
+  }
 }
+
+pub type Library { pub readonly lemmas: Lemmas = store.Table(), index: shapes.Tree = shapes.Tree() }
 
 pub Library is store.Tables
 
