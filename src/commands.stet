@@ -4,7 +4,7 @@ import tasks
 import server/rules
 import server/saved_state
 import ./derivations { Derivation }
-import ./library { database, Library }
+import ./library { database, Lemma, Library }
 import ./protocol { Request, SessionRequest }
 import ./refusal { Refusal }
 import ./replies
@@ -22,9 +22,7 @@ spec fn is_from_store(saved: Library) -> Bool {
 // Returns the reply, without its last newline.
 pub fn run(edit session: Session?, request: Request) -> Text {
   // A request that's refused, or that's only about the library, leaves the session as it was.
-  claim if fails or request is :add(_, _) | :show(_) | :find(_, _) {
-    identical(session, old session)
-  }
+  claim if fails or not (request is :goal(_) | :in_session(_)) { identical(session, old session) }
 
   // ADD is confirmed only once the store has saved that statement under that name.
   claim if succeeds and request is :add(name, statement) {
@@ -32,7 +30,10 @@ pub fn run(edit session: Session?, request: Request) -> Text {
   }
 
   // Nothing is stored but what an ADD states, or what the session of a COMMIT has finished.
-  claim before saved_state.Database.change { request is :add(_, _) | :in_session(:commit(_)) }
+  claim before saved_state.Database.change {
+    request is :add(_, _) | :set_withdrawn(_, _) | :in_session(:commit(_))
+  }
+
   claim before Library.assume(_, name, statement) { request == :add(name, statement) }
   claim before Library.commit(_, name, theorem, _) {
     request == :in_session(:commit(name))
@@ -57,8 +58,14 @@ pub fn run(edit session: Session?, request: Request) -> Text {
       database.change(rules.no_caller(), (saved, _) => saved.assume(name, statement))
       "OK"
     }
-    :show(name) => replies.lemma(name, database.state().lemma(name))
+    :show(name) => {
+      saved = database.state()
+      replies.lemma(name, saved.lemma(name), saved.standings.state(name))
+    }
     :find(goal, from) => find(goal, goal.fresh_generation(), from)
+    :set_withdrawn(name, is_withdrawn) => replies.changed(
+      database.change(rules.no_caller(), (saved, _) => saved.set_withdrawn(name, is_withdrawn).size)
+    )
     :goal(statement) => {
       started = Session(statement)
       session = started
@@ -112,7 +119,9 @@ fn run_in_session(edit session: Session, request: SessionRequest) -> Text {
     :goals => replies.progress(session)
     :search(at, from) => find(derivation.goal(at), derivation.fresh_generation(), from)
     :apply(name, at) => {
-      lemma = database.state().lemma(name)
+      saved = database.state()
+      saved.require_standing(name)
+      lemma = saved.lemma(name)
       step = take_turns(() => derivation.apply(lemma.statement, at))
       session.advance(step.after, lemma: name)
       replies.step(step.bindings, session)
@@ -148,7 +157,13 @@ fn commit(session: Session, name: Text) -> Text {
   theorem = session.current().finish()
   lemmas_used = session.lemmas_used()
   database.change(rules.no_caller(), (saved, _) => saved.commit(name, theorem, lemmas_used))
-  replies.lemma(name, database.state().lemma(name))
+
+  // The reply isn't read from the store, where another connection may have withdrawn it already.
+  replies.lemma(
+    name,
+    Lemma { statement: theorem.statement, origin: :proved(lemmas_used) },
+    :standing,
+  )
 }
 
 fn find(goal: Term, generation: Generation, from: Text) -> Text {

@@ -3,8 +3,9 @@ import server/saved_state
 import server/store
 import ./dependencies { Lemmas }
 import ./derivations { Theorem }
-import ./refusal { Refusal }
+import ./refusal { NotStanding, Refusal }
 import ./shapes { has_shape }
+import ./standings { Standings }
 import ./terms { is_closed_statement, Statement, Term }
 
 pub type Origin = assumed | proved(lemmas_used: List<Text>)
@@ -18,7 +19,11 @@ pub fn Lemma.lemmas_used(self) -> [Text] {
   }
 }
 
-pub type Library { pub readonly lemmas: Lemmas = store.Table(), index: shapes.Tree = shapes.Tree() }
+pub type Library {
+  pub readonly lemmas: Lemmas = store.Table(),
+  index: shapes.Tree = shapes.Tree(),
+  pub readonly standings: Standings = Standings(),
+}
 
 pub Library is store.Tables
 
@@ -57,24 +62,45 @@ pub proof fn new_library_is_valid() {
 
 pub fn Library.new() -> Library { Library {} }
 
-// The names, in order, of the lemmas whose conclusions may unify with the goal.
+// The names, in order, of the standing lemmas whose conclusions may unify with the goal.
 pub fn Library.candidates(self, goal: Term) -> List<Text> {
   claim result.is_sorted()
+  claim every name in result { @standings.state(name) == :standing }
   claim every name: Text {
     if @is_indexed()
         and @lemmas.row(name) is some(lemma)
+        and @is_standing(name)
         and has_shape(lemma.statement.conclusion, goal) {
       result.has(name)
     }
   }
 
-  @index.candidates(goal).sorted()
+  @index.candidates(goal).filter(name => @standings.state(name) == :standing).sorted()
 }
 
 pub fn Library.lemma(self, name: Str) -> Lemma {
   claim if succeeds { @lemmas.row(name) == result } else { @lemmas.row(name) is none }
 
   @lemmas.get(name) else fail Refusal.no_lemma
+}
+
+pub spec fn Library.is_standing(self, name: Str) -> Bool {
+  @lemmas.row(name) is not none and @standings.state(name) == :standing
+}
+
+// A proof may use only standing lemmas.
+pub fn Library.require_standing(self, name: Str) {
+  claim succeeds == @is_standing(name)
+
+  if not @lemmas.has(name) { fail Refusal.no_lemma }
+  state = @standings.state(name)
+  if state != :standing { fail NotStanding { name, state } }
+}
+
+// Withdraws or restores a lemma, and returns the lemmas whose states changed.
+pub fn Library.set_withdrawn(edit self, name: Text, is_withdrawn: Bool) -> Set<Text> {
+  if not @lemmas.has(name) { fail Refusal.no_lemma }
+  @standings.set_withdrawn(@lemmas, name, is_withdrawn)
 }
 
 pub spec fn Library.accepts(self, name: Str, statement: Statement) -> Bool {
@@ -90,11 +116,14 @@ pub fn Library.assume(edit self, name: Str, statement: Statement) {
 }
 
 pub fn Library.commit(edit self, name: Str, theorem: Theorem, lemmas_used: List<Text>) {
-  claim succeeds == (old self).accepts(name, theorem.statement)
+  claim succeeds
+    == ((old self).accepts(name, theorem.statement)
+      and every used in lemmas_used { (old self).is_standing(used) })
   claim if succeeds {
     @lemmas.row(name) == Lemma { statement: theorem.statement, origin: :proved(lemmas_used) }
   }
 
+  for used in lemmas_used { @require_standing(used) }
   @insert(name, Lemma { statement: theorem.statement, origin: :proved(lemmas_used) })
 }
 

@@ -18,6 +18,8 @@ pub type Command =
   | use(hypothesis: Int, goal: Int?)
   | back(savepoint: Int?)
   | commit(name: Text)
+  | withdraw(name: Text)
+  | restore(name: Text)
 
 pub data Refused { word: Text }
 
@@ -51,6 +53,8 @@ pub fn Command.line(self) -> Text {
     :use(hypothesis, goal) => "USE {hypothesis}{number_text(goal)}"
     :back(savepoint) => "BACK{number_text(savepoint)}"
     :commit(name) => "COMMIT {name}"
+    :withdraw(name) => "WITHDRAW {name}"
+    :restore(name) => "RESTORE {name}"
   }
 }
 
@@ -162,9 +166,10 @@ fn Rule.generalized(self) -> Rule {
 
 // ## The server
 
-data Entry { name: Text, rule: Rule, origin: Text }
+// `applied` is none for a lemma that's assumed.
+data Entry { name: Text, rule: Rule, applied: List<Text>? }
 
-pub type Model { lemmas: List<Entry> = [] }
+pub type Model { lemmas: List<Entry> = [], withdrawn: List<Text> = [] }
 
 pub fn Model.new() -> Model { Model {} }
 
@@ -172,21 +177,54 @@ fn Model.lemma(self, name: Str) -> Entry {
   @lemmas.first_where(lemma => lemma.name == name) else fail refused("no_lemma")
 }
 
-fn Model.store(edit self, name: Text, rule: Rule, origin: Text) {
+// All that the lemma rests on.
+fn Model.supports(self, name: Str) -> List<Text> {
+  var found = @lemma(name).applied else [], at = 0
+  while at < found.size {
+    for used in @lemma(found[at]).applied else [] { found.push_unique(used) }
+    at += 1
+  }
+
+  found
+}
+
+fn Model.state(self, name: Text) -> Text {
+  if @withdrawn.has(name) { return "withdrawn" }
+  if @supports(name).any(other => @withdrawn.has(other)) { "suspended" } else { "standing" }
+}
+
+fn Model.refuse_unless_standing(self, name: Text) {
+  if @state(name) != "standing" { fail refused("not_standing {name}") }
+}
+
+fn Model.set_withdrawn(edit self, name: Text, is_withdrawn: Bool) -> Text {
+  _ = @lemma(name)
+  before = copy self
+  @withdrawn.retain(other => other != name)
+  if is_withdrawn { @withdrawn.push(name) }
+  "changed {@lemmas.count(lemma => @state(lemma.name) != before.state(lemma.name))}\nOK"
+}
+
+fn Model.store(edit self, name: Text, rule: Rule, applied: List<Text>?) {
   if rule.names().any(part => is_unknown(part)) { fail refused("has_unknowns") }
   if @lemmas.any(lemma => lemma.name == name) { fail refused("name_taken") }
-  @lemmas.push(Entry { name, rule, origin })
+  @lemmas.push(Entry { name, rule, applied })
 }
 
 fn Model.show(self, name: Str) -> Text {
   lemma = @lemma(name)
-  "lemma {name} {lemma.rule.text()}\n{lemma.origin}\nOK"
+  origin =
+    lemma.applied.map(names => "proved" + names.map(used => " {used}").join("")) else "assumed"
+  state = @state(name)
+  "lemma {name} {lemma.rule.text()}\n{origin}\n"
+    + if state == "standing" { "OK" } else { "{state}\nOK" }
 }
 
 fn Model.scan(self, goal: Written, names_in_use: [Text], from: Text?) -> Text {
   var reply = ""
   for lemma in @lemmas.sorted_by(lemma => lemma.name[..]) {
     if from is some(start) and lemma.name < start { continue }
+    if @state(lemma.name) != "standing" { continue }
     bindings = unifier(lemma.rule.apart_from(names_in_use).conclusion, goal) else continue
     reply += line_with("match {lemma.name}", bindings)
   }
@@ -197,7 +235,7 @@ fn Model.scan(self, goal: Written, names_in_use: [Text], from: Text?) -> Text {
 pub fn Model.reply(edit self, edit attempt: Attempt, command: Command) -> Text {
   match command {
     :add(name, rule) => {
-      @store(name, rule, "assumed")
+      @store(name, rule, none)
       "OK"
     }
     :show(name) => @show(name)
@@ -210,6 +248,7 @@ pub fn Model.reply(edit self, edit attempt: Attempt, command: Command) -> Text {
     :search(goal, from) => @scan(attempt.latest().goal(goal), attempt.latest().names(), from)
     :apply(name, goal) => {
       names_in_use = attempt.latest().names()
+      @refuse_unless_standing(name)
       attempt.step(@lemma(name).rule.apart_from(names_in_use), goal, name)
     }
     :use(number, goal) => {
@@ -226,12 +265,11 @@ pub fn Model.reply(edit self, edit attempt: Attempt, command: Command) -> Text {
     :commit(name) => {
       latest = attempt.latest()
       if not latest.goals.is_empty() { fail refused("open_goals") }
-      @store(
-        name,
-        latest.rule.generalized(),
-        "proved" + latest.applied.map(used => " {used}").join(""),
-      )
+      for used in latest.applied { @refuse_unless_standing(used) }
+      @store(name, latest.rule.generalized(), latest.applied)
       @show(name)
     }
+    :withdraw(name) => @set_withdrawn(name, true)
+    :restore(name) => @set_withdrawn(name, false)
   }
 }

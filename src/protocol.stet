@@ -9,6 +9,7 @@ pub type Request =
   | add(name: Text, statement: Statement)
   | show(name: Text)
   | find(goal: Term, from: Text)
+  | set_withdrawn(name: Text, is_withdrawn: Bool)
   | goal(Statement)
   | in_session(SessionRequest)
 
@@ -35,6 +36,8 @@ fn read_request(edit input: Scanner) -> Request {
     "ADD" => :add(read_name(edit input), read_statement(edit input))
     "SHOW" => :show(read_name(edit input))
     "FIND" => :find(read_term(edit input), read_page_start(edit input))
+    "WITHDRAW" => :set_withdrawn(read_name(edit input), is_withdrawn: true)
+    "RESTORE" => :set_withdrawn(read_name(edit input), is_withdrawn: false)
     "GOAL" => :goal(read_statement(edit input))
     "GOALS" => :in_session(:goals)
     "SEARCH" => :in_session(:search(read_goal_position(edit input), read_page_start(edit input)))

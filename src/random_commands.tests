@@ -53,3 +53,34 @@ pub fn next(edit rng: Rng, attempt: Attempt) -> Command {
     else => :apply(pick(edit rng, lemma_names), number(edit rng))
   }
 }
+
+// A few commands of one client's, among lemmas that all fit each other. So proofs pile up, and what
+// they rest on is often withdrawn, even between a derivation's last step and its COMMIT.
+pub fn upkeep(edit rng: Rng) -> List<Command> {
+  name = pick(edit rng, lemma_names)
+  fact = Written { name: "p" }
+  match rng.below(16) {
+    0 => [:add(name, Rule { premises: [], conclusion: fact })]
+    1..=2 => [:withdraw(name)]
+    3..=5 => [:restore(name)]
+    6..=7 => [:show(name), :find(fact, page_start(edit rng))]
+    else => [
+      :commit(name),
+      :goal(Rule { premises: if rng.chance(0.1) { [fact] } else { [] }, conclusion: fact }),
+      :apply("pair", none),
+      :apply(pick(edit rng, lemma_names), none),
+      :apply(pick(edit rng, lemma_names), none),
+      :apply("fact", none),
+      :apply("fact", none),
+    ]
+  }
+}
+
+// The lemmas that `upkeep` finishes its derivations with.
+pub fn before_upkeep() -> List<Command> {
+  fact = Written { name: "p" }
+  [
+    :add("fact", Rule { premises: [], conclusion: fact }),
+    :add("pair", Rule { premises: [fact, fact], conclusion: fact }),
+  ]
+}

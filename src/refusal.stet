@@ -1,4 +1,7 @@
-// Why a request was refused. The client gets "ERR", the case's name and its message.
+// Why a request was refused.
+import ./standings { State }
+
+// The client gets "ERR", the case's name and its message.
 pub table Refusal | message: Str {
   name_taken      | "a lemma already has that name"
   no_lemma        | "no lemma has that name"
@@ -13,3 +16,6 @@ pub table Refusal | message: Str {
   too_many_steps  | "the savepoints are too large, so commit a part of this as its own lemma"
   timed_out       | "the request took too long"
 }
+
+// A refusal whose message names the lemma that can't be used.
+pub data NotStanding { name: Text, state: State }

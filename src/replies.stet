@@ -2,18 +2,23 @@
 import ./library { Lemma }
 import ./search { Page }
 import ./sessions { Session }
+import ./standings { State }
 import ./substitutions { Substitution }
 import ./syntax { statement_text, substitution_text, term_text }
 
-pub fn lemma(name: Str, found: Lemma) -> Text {
+pub fn lemma(name: Str, found: Lemma, state: State) -> Text {
   origin: Text = match found.origin {
     :assumed => "assumed"
     :proved([]) => "proved"
     :proved(lemmas_used) => "proved {lemmas_used.join(" ")}"
   }
 
-  "lemma {name} {statement_text(found.statement)}\n{origin}\nOK"
+  var output = "lemma {name} {statement_text(found.statement)}\n{origin}\n"
+  if state != :standing { output.add("{state.name}\n") }
+  output + "OK"
 }
+
+pub fn changed(count: Int) -> Text { "changed {count}\nOK" }
 
 pub fn page(results: Page) -> Text {
   var output = ""

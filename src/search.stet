@@ -50,11 +50,17 @@ pub fn find(
     }
   }
 
-  // If any substitution makes a lemma fit, it's on the page that covers its name.
+  // It lists only standing lemmas, even as undecided.
+  claim if succeeds {
+    every found in result.matches { saved.standings.state(found.name) == :standing }
+  }
+
+  // If any substitution makes a standing lemma fit, it's on the page that covers its name.
   claim every name: Text {
     every solution: Substitution {
       if succeeds
           and saved.is_indexed()
+          and saved.is_standing(name)
           and from <= name
           and fits(saved, name, goal, generation, solution) {
         (result.next is some(next) and next <= name)

@@ -5,7 +5,7 @@ import scan
 import server/listener
 import ./commands
 import ./protocol { UnknownCommand }
-import ./refusal { Refusal }
+import ./refusal { NotStanding, Refusal }
 import ./sessions { Session }
 
 // The largest statement fits in this, even if every name in it is as long as a name can be.
@@ -33,6 +33,7 @@ pub fn handle_connection(edit connection: listener.Connection) {
         UnknownCommand(_) => return connection.send("ERR unknown there's no such command\n")
         scan.ParseError(problem) => "ERR syntax column {problem.column}: {problem.message}"
         Refusal(reason) => "ERR {reason.name} {reason.message}"
+        NotStanding(lemma) => "ERR not_standing {lemma.name} is {lemma.state.name}"
         error.Error(failure) => report_failed_save(failure)
       }
     }
