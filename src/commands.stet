@@ -11,6 +11,7 @@ import ./replies
 import ./search
 import ./sessions { Session }
 import ./terms { Generation, is_fresh, Term }
+import ./tracing
 
 const max_work_time = 30s
 
@@ -63,6 +64,10 @@ pub fn run(edit session: Session?, request: Request) -> Text {
       replies.lemma(name, saved.lemma(name), saved.standings.state(name))
     }
     :find(goal, from) => find(goal, goal.fresh_generation(), from)
+    :related(relation, name, from) => {
+      saved = database.state()
+      replies.listing(relation, take_turns(() => tracing.list(saved.value, relation, name, from)))
+    }
     :set_withdrawn(name, is_withdrawn) => replies.changed(
       database.change(rules.no_caller(), (saved, _) => saved.set_withdrawn(name, is_withdrawn).size)
     )

@@ -532,6 +532,41 @@ test "whatever fails, a withdrawal or a restoration is saved whole or not at all
   })
 }
 
+// ## Tracing
+
+test "BASIS lists a lemma's assumptions, and DEPENDENTS lists what rests on it" {
+  with_server(() => {
+    store_two_proofs()
+    expect send("ann", "BASIS ra") == "basis pa standing\nbasis pq standing\nbasis qr standing\nOK"
+    expect send("ann", "BASIS ra FROM pb") == "basis pq standing\nbasis qr standing\nOK"
+    expect send("ann", "BASIS pa") == "basis pa standing\nOK"
+    expect send("ann", "DEPENDENTS pa") == "dependent qa standing\ndependent ra standing\nOK"
+    expect send("ann", "DEPENDENTS ra") == "OK"
+    for request in ["BASIS nope", "DEPENDENTS nope"] {
+      expect refusal("ann", request) == "no_lemma"
+    }
+  })
+}
+
+test "a lemma that's proved from its hypotheses alone has no basis, and isn't part of one" {
+  with_server(() => {
+    send_all("ann", ["GOAL p => p", "USE 1", "COMMIT a", "BACK", "APPLY a", "USE 1", "COMMIT b"])
+    expect send("ann", "BASIS a") == "OK" and send("ann", "BASIS b") == "OK"
+  })
+}
+
+test "tracing covers lemmas in any state, and leaves the session alone, as withdrawing does" {
+  with_server(() => {
+    store_two_proofs()
+    stated = send("ann", "GOAL p")
+    send_all("ann", ["WITHDRAW pa", "WITHDRAW qa"])
+    expect send("ann", "BASIS qa") == "basis pa withdrawn\nbasis pq standing\nOK"
+    send_all("ann", ["RESTORE pa"])
+    expect send("ann", "DEPENDENTS pa") == "dependent qa withdrawn\ndependent ra suspended\nOK"
+    expect send("ann", "GOALS") == stated
+  })
+}
+
 // ## Against a model
 
 fn compare(connection: Str, command: Command, edit plain: Model, edit attempt: Attempt) {

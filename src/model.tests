@@ -18,6 +18,8 @@ pub type Command =
   | use(hypothesis: Int, goal: Int?)
   | back(savepoint: Int?)
   | commit(name: Text)
+  | basis(name: Text, from: Text?)
+  | dependents(name: Text, from: Text?)
   | withdraw(name: Text)
   | restore(name: Text)
 
@@ -53,6 +55,8 @@ pub fn Command.line(self) -> Text {
     :use(hypothesis, goal) => "USE {hypothesis}{number_text(goal)}"
     :back(savepoint) => "BACK{number_text(savepoint)}"
     :commit(name) => "COMMIT {name}"
+    :basis(name, from) => "BASIS {name}{from_text(from)}"
+    :dependents(name, from) => "DEPENDENTS {name}{from_text(from)}"
     :withdraw(name) => "WITHDRAW {name}"
     :restore(name) => "RESTORE {name}"
   }
@@ -232,6 +236,16 @@ fn Model.scan(self, goal: Written, names_in_use: [Text], from: Text?) -> Text {
   reply + "OK"
 }
 
+fn Model.listing(self, word: Str, from: Text?, is_listed: fn(Entry) -> Bool fails Refused) -> Text {
+  var reply = ""
+  for lemma in @lemmas.sorted_by(lemma => lemma.name[..]) {
+    if from is some(start) and lemma.name < start { continue }
+    if is_listed(lemma) { reply += "{word} {lemma.name} {@state(lemma.name)}\n" }
+  }
+
+  reply + "OK"
+}
+
 pub fn Model.reply(edit self, edit attempt: Attempt, command: Command) -> Text {
   match command {
     :add(name, rule) => {
@@ -268,6 +282,14 @@ pub fn Model.reply(edit self, edit attempt: Attempt, command: Command) -> Text {
       for used in latest.applied { @refuse_unless_standing(used) }
       @store(name, latest.rule.generalized(), latest.applied)
       @show(name)
+    }
+    :basis(name, from) => {
+      names = @supports(name) + [name]
+      @listing("basis", from, lemma => lemma.applied is none and names.has(lemma.name))
+    }
+    :dependents(name, from) => {
+      _ = @lemma(name)
+      @listing("dependent", from, lemma => @supports(lemma.name).has(name))
     }
     :withdraw(name) => @set_withdrawn(name, true)
     :restore(name) => @set_withdrawn(name, false)

@@ -2,6 +2,7 @@
 import scan { Scanner }
 import ./syntax { name_bytes, read_name, read_statement, read_term }
 import ./terms { Statement, Term }
+import ./tracing { Relation }
 
 const digits = ascii_set("0123456789")
 
@@ -9,6 +10,7 @@ pub type Request =
   | add(name: Text, statement: Statement)
   | show(name: Text)
   | find(goal: Term, from: Text)
+  | related(relation: Relation, name: Text, from: Text)
   | set_withdrawn(name: Text, is_withdrawn: Bool)
   | goal(Statement)
   | in_session(SessionRequest)
@@ -36,6 +38,8 @@ fn read_request(edit input: Scanner) -> Request {
     "ADD" => :add(read_name(edit input), read_statement(edit input))
     "SHOW" => :show(read_name(edit input))
     "FIND" => :find(read_term(edit input), read_page_start(edit input))
+    "BASIS" => :related(:basis, read_name(edit input), read_page_start(edit input))
+    "DEPENDENTS" => :related(:dependent, read_name(edit input), read_page_start(edit input))
     "WITHDRAW" => :set_withdrawn(read_name(edit input), is_withdrawn: true)
     "RESTORE" => :set_withdrawn(read_name(edit input), is_withdrawn: false)
     "GOAL" => :goal(read_statement(edit input))
@@ -63,7 +67,7 @@ fn read_number(edit input: Scanner) -> Int? {
 // A request is about the first goal, unless it gives another's number.
 fn read_goal_position(edit input: Scanner) -> Int { (read_number(edit input) else 1) - 1 }
 
-// Reads `FROM name`. Without it, a search starts before every name.
+// Reads `FROM name`. Without it, a list starts before every name.
 fn read_page_start(edit input: Scanner) -> Text {
   if input.skip_to_token() is none { return "" }
   start = input.offset()

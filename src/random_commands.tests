@@ -63,7 +63,12 @@ pub fn upkeep(edit rng: Rng) -> List<Command> {
     0 => [:add(name, Rule { premises: [], conclusion: fact })]
     1..=2 => [:withdraw(name)]
     3..=5 => [:restore(name)]
-    6..=7 => [:show(name), :find(fact, page_start(edit rng))]
+    6..=7 => [
+      :show(name),
+      :find(fact, page_start(edit rng)),
+      :basis(name, page_start(edit rng)),
+      :dependents(name, page_start(edit rng)),
+    ]
     else => [
       :commit(name),
       :goal(Rule { premises: if rng.chance(0.1) { [fact] } else { [] }, conclusion: fact }),

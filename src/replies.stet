@@ -5,6 +5,7 @@ import ./sessions { Session }
 import ./standings { State }
 import ./substitutions { Substitution }
 import ./syntax { statement_text, substitution_text, term_text }
+import ./tracing { Listing, Relation }
 
 pub fn lemma(name: Str, found: Lemma, state: State) -> Text {
   origin: Text = match found.origin {
@@ -27,6 +28,16 @@ pub fn page(results: Page) -> Text {
       some(bindings) => line_with("match {found.name}", bindings)
       none => "undecided {found.name}\n"
     })
+  }
+
+  if results.next is some(name) { output.add("more {name}\n") }
+  output + "OK"
+}
+
+pub fn listing(relation: Relation, results: Listing) -> Text {
+  var output = ""
+  for entry in results.entries {
+    output.add("{relation.name} {entry.name} {entry.state.name}\n")
   }
 
   if results.next is some(name) { output.add("more {name}\n") }
