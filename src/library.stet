@@ -31,8 +31,16 @@ pub const database = saved_state.Database<Library>.new()
 
 pub Library is saved_state.Stored {
   fn rules(before: Library, after: Library, edit tx: saved_state.Tx) {
-    lemmas_are_fixed = after.lemmas.all_old_rows(before.lemmas, _ => false)
-    is_kept = tx.keeps_rule("a lemma is never changed or removed", lemmas_are_fixed)
+    only_repairs = after.lemmas.all_changes(before.lemmas, (name, old_row, new_row) => {
+      earlier = old_row else return true
+      later = new_row else return false
+      before.standings.state(name) == :suspended
+        and later.statement == earlier.statement
+        and later.origin is :proved(_)
+    })
+
+    is_kept =
+      tx.keeps_rule("no lemma is removed, and only a suspended one's proof changes", only_repairs)
     proved require is_kept
 
     if not tx.skips_proof {
@@ -115,16 +123,27 @@ pub fn Library.assume(edit self, name: Str, statement: Statement) {
   @insert(name, Lemma { statement, origin: :assumed })
 }
 
-pub fn Library.commit(edit self, name: Str, theorem: Theorem, lemmas_used: List<Text>) {
+// Whether a proof of this statement may replace that lemma's.
+pub fn Library.can_repair(self, name: Str, statement: Statement) -> Bool {
+  @standings.state(name) == :suspended and @lemmas.get(name)?.statement == statement
+}
+
+// Stores a new lemma, or a new proof of a suspended one. That proof can't be circular, because no
+// standing lemma rests on a suspended one.
+pub fn Library.commit(edit self, name: Text, theorem: Theorem, lemmas_used: List<Text>) {
   claim succeeds
-    == ((old self).accepts(name, theorem.statement)
-      and every used in lemmas_used { (old self).is_standing(used) })
+    == ((every used in lemmas_used { (old self).is_standing(used) })
+      and ((old self).accepts(name, theorem.statement)
+        or (old self).can_repair(name, theorem.statement)))
   claim if succeeds {
     @lemmas.row(name) == Lemma { statement: theorem.statement, origin: :proved(lemmas_used) }
   }
 
   for used in lemmas_used { @require_standing(used) }
-  @insert(name, Lemma { statement: theorem.statement, origin: :proved(lemmas_used) })
+  lemma = Lemma { statement: theorem.statement, origin: :proved(lemmas_used) }
+  if not @can_repair(name, lemma.statement) { return @insert(name, lemma) }
+  @lemmas.put(name, lemma)
+  @standings.review(@lemmas, name)
 }
 
 fn Library.insert(edit self, name: Str, lemma: Lemma) {

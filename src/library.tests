@@ -5,10 +5,14 @@ fn lemma_of(statement: Str, origin: Origin = :assumed) -> Lemma {
   Lemma { statement: parse_statement(statement), origin }
 }
 
-// Whether the store lets this be done to a library whose one lemma is `a`.
+// Whether the store lets this be done to a library in which `a` stands, and `s` rests on the
+// withdrawn `w`.
 fn is_allowed(change: fn(edit Library)) -> Bool {
   var before = Library(), tx = fake_tx("", Moment.epoch())
   before.insert("a", lemma_of("p"))
+  before.insert("w", lemma_of("p"))
+  before.insert("s", lemma_of("p", :proved(["w"])))
+  _ = before.set_withdrawn("w", true)
   var after = copy before
   change(edit after)
   run_rules(before, after, edit tx)
@@ -19,6 +23,12 @@ expect is_allowed((edit saved) => saved.insert("b", lemma_of("q")))
 expect not is_allowed((edit saved) => saved.lemmas.put("a", lemma_of("q")))
 expect not is_allowed((edit saved) => saved.lemmas.put("a", lemma_of("p", :proved([]))))
 expect not is_allowed((edit saved) => saved.lemmas.remove("a"))
+
+expect is_allowed((edit saved) => saved.lemmas.put("s", lemma_of("p", :proved(["a"]))))
+expect not is_allowed((edit saved) => saved.lemmas.put("s", lemma_of("q", :proved(["a"]))))
+expect not is_allowed((edit saved) => saved.lemmas.put("s", lemma_of("p")))
+expect not is_allowed((edit saved) => saved.lemmas.put("w", lemma_of("p", :proved(["a"]))))
+expect not is_allowed((edit saved) => saved.lemmas.remove("s"))
 
 // Lemmas are already on disk in this form, so a later build has to go on reading it.
 test "a statement is saved as its text" {

@@ -211,7 +211,13 @@ fn Model.set_withdrawn(edit self, name: Text, is_withdrawn: Bool) -> Text {
 
 fn Model.store(edit self, name: Text, rule: Rule, applied: List<Text>?) {
   if rule.names().any(part => is_unknown(part)) { fail refused("has_unknowns") }
-  if @lemmas.any(lemma => lemma.name == name) { fail refused("name_taken") }
+  if @lemmas.find_where(lemma => lemma.name == name) is some(at) {
+    is_repair =
+      applied is not none and @state(name) == "suspended" and @lemmas[at].rule.text() == rule.text()
+    if not is_repair { fail refused("name_taken") }
+    _ = @lemmas.remove(at)
+  }
+
   @lemmas.push(Entry { name, rule, applied })
 }
 
