@@ -191,4 +191,5 @@ def main():
         search_for_too_long(Client())
 
 
-main()
+if __name__ == "__main__":
+    main()
