@@ -30,7 +30,7 @@ pub fn run(edit session: Session?, request: Request) -> Text {
     Library.assume(_, name, statement) returned _ and saved_state.Database.change returned _
   }
 
-  // Nothing is stored but what an ADD states, or what the session of a COMMIT has finished.
+  // No lemma is stored but what an ADD states, or what the session of a COMMIT has finished.
   claim before saved_state.Database.change {
     request is :add(_, _) | :set_withdrawn(_, _) | :in_session(:commit(_))
   }
@@ -41,6 +41,24 @@ pub fn run(edit session: Session?, request: Request) -> Text {
       and old session is some(started)
       and started.current().goals.is_empty()
       and theorem == started.current().finish()
+  }
+
+  // Only WITHDRAW and RESTORE do those things, and they're confirmed only once they're saved.
+  claim before Library.set_withdrawn(_, name, is_withdrawn) {
+    request == :set_withdrawn(name, is_withdrawn)
+  }
+
+  claim if succeeds and request is :set_withdrawn(_, _) {
+    saved_state.Database.change returned _
+      and any Library.set_withdrawn returned changed { result == replies.changed(changed.size) }
+  }
+
+  claim if succeeds and request is :related(relation, name, from) {
+    any tracing.list(traced, sought, asked, start, _) returned page {
+      is_from_store(traced)
+        and (sought, asked, start) == (relation, name, from)
+        and result == replies.listing(relation, page)
+    }
   }
 
   claim if succeeds and request is :find(goal, from) { find(goal, _, from) returned result }
@@ -96,6 +114,7 @@ fn run_in_session(edit session: Session, request: SessionRequest) -> Text {
     any Library.lemma(saved, asked) returned stored {
       is_from_store(saved)
         and asked == name
+        and saved.is_standing(name)
         and session.is_step_from(earlier, earlier.current().apply(stored.statement, at).after, name)
     }
   }

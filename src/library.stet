@@ -1,11 +1,11 @@
 // The saved lemmas and their index, which all sessions share.
 import server/saved_state
 import server/store
-import ./dependencies { Lemmas }
+import ./dependencies { is_well_founded, Lemmas }
 import ./derivations { Theorem }
 import ./refusal { NotStanding, Refusal }
 import ./shapes { has_shape }
-import ./standings { Standings }
+import ./standings { new_lemma_stands, new_proof_is_safe, Standings }
 import ./terms { is_closed_statement, Statement, Term }
 
 pub type Origin = assumed | proved(lemmas_used: List<Text>)
@@ -46,6 +46,7 @@ pub Library is saved_state.Stored {
     if not tx.skips_proof {
       proved require if before.is_indexed() { after.is_indexed() }
       proved require if before.has_no_unknowns() { after.has_no_unknowns() }
+      proved require if before.is_sound() { after.is_sound() }
     }
   }
 }
@@ -64,8 +65,13 @@ pub spec fn Library.has_no_unknowns(self) -> Bool {
   }
 }
 
+// No lemma rests on itself, and each is in the state that its proof and the withdrawals give it.
+pub spec fn Library.is_sound(self) -> Bool {
+  is_well_founded(@lemmas) and @standings.is_current(@lemmas)
+}
+
 pub proof fn new_library_is_valid() {
-  claim Library {}.is_indexed() and Library {}.has_no_unknowns()
+  claim Library {}.is_indexed() and Library {}.has_no_unknowns() and Library {}.is_sound()
 }
 
 pub fn Library.new() -> Library { Library {} }
@@ -107,6 +113,22 @@ pub fn Library.require_standing(self, name: Str) {
 
 // Withdraws or restores a lemma, and returns the lemmas whose states changed.
 pub fn Library.set_withdrawn(edit self, name: Text, is_withdrawn: Bool) -> Set<Text> {
+  claim succeeds == (@lemmas.row(name) is not none) and identical(@lemmas, old @lemmas)
+  claim every other: Text {
+    @standings.is_withdrawn(other)
+      == if succeeds and other == name {
+        is_withdrawn
+      } else {
+        (old @standings).is_withdrawn(other)
+      }
+  }
+
+  claim if succeeds {
+    every other: Text {
+      result.has(other) == (@standings.state(other) != (old @standings).state(other))
+    }
+  }
+
   if not @lemmas.has(name) { fail Refusal.no_lemma }
   @standings.set_withdrawn(@lemmas, name, is_withdrawn)
 }
@@ -119,12 +141,18 @@ pub spec fn Library.accepts(self, name: Str, statement: Statement) -> Bool {
 pub fn Library.assume(edit self, name: Str, statement: Statement) {
   claim succeeds == (old self).accepts(name, statement)
   claim if succeeds { @lemmas.row(name) == Lemma { statement, origin: :assumed } }
+  claim identical(@standings, old @standings)
 
   @insert(name, Lemma { statement, origin: :assumed })
 }
 
 // Whether a proof of this statement may replace that lemma's.
 pub fn Library.can_repair(self, name: Str, statement: Statement) -> Bool {
+  claim result
+    == (@lemmas.row(name) is some(lemma)
+      and lemma.statement == statement
+      and @standings.state(name) == :suspended)
+
   @standings.state(name) == :suspended and @lemmas.get(name)?.statement == statement
 }
 
@@ -139,16 +167,35 @@ pub fn Library.commit(edit self, name: Text, theorem: Theorem, lemmas_used: List
     @lemmas.row(name) == Lemma { statement: theorem.statement, origin: :proved(lemmas_used) }
   }
 
+  claim every other: Text {
+    @standings.is_withdrawn(other) == (old @standings).is_withdrawn(other)
+  }
+
+  claim if (old self).is_sound() { @is_sound() }
+
   for used in lemmas_used { @require_standing(used) }
   lemma = Lemma { statement: theorem.statement, origin: :proved(lemmas_used) }
   if not @can_repair(name, lemma.statement) { return @insert(name, lemma) }
   @lemmas.put(name, lemma)
+  prove if (old self).is_sound() {
+    is_well_founded(@lemmas) and @standings.is_current_apart_from(@lemmas, name)
+  } by {
+    new_proof_is_safe(@standings, old @lemmas, @lemmas, name)
+  }
+
   @standings.review(@lemmas, name)
 }
 
 fn Library.insert(edit self, name: Str, lemma: Lemma) {
+  proved require every used in lemma.lemmas_used() { @is_standing(used) }
+  claim if (old self).is_sound() { @is_sound() }
+
   if lemma.statement.has_unknowns() { fail Refusal.has_unknowns }
   if @lemmas.has(name) { fail Refusal.name_taken }
   @lemmas.insert(name, lemma)
+  prove if (old self).is_sound() { @is_sound() } by {
+    new_lemma_stands(@standings, old @lemmas, @lemmas, name)
+  }
+
   @index.add(name, lemma.statement.conclusion)
 }
