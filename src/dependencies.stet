@@ -109,6 +109,8 @@ fn walk(lemmas: Lemmas, starts: [Text], is_downward: Bool) -> Set<Text> {
   var found = Set.of(starts), done: Size = 0
   while done < found.size {
     invariant done <= found.size and every start in starts { found.has(start) }
+
+    // All that it has found can be reached from a start.
     invariant every name: Text {
       if found.has(name) {
         any start in starts { leads(lemmas, start, name, is_downward) }

@@ -103,12 +103,7 @@ proof fn leads_on(lemmas: Lemmas, start: Text, middle: Text, end: Text, is_downw
   require leads(lemmas, start, middle, is_downward) and is_step(lemmas, middle, end, is_downward)
   claim leads(lemmas, start, end, is_downward)
 
-  if is_downward {
-    citing_is_resting(lemmas, middle, end, end)
-    is_transitive(lemmas, start, middle, end)
-  } else {
-    citing_is_resting(lemmas, end, middle, start)
-  }
+  if is_downward { is_transitive(lemmas, start, middle, end) }
 }
 
 // ## A new proof
@@ -146,8 +141,6 @@ proof fn chain_is_kept(
     } by {
       if used != base { chain_is_kept(before, after, name, used, base, lower) }
       citing_is_resting(before, top, used, base)
-      citing_is_resting(before, top, used, name)
-      citing_is_resting(after, top, used, name)
     }
   }
 }
@@ -181,6 +174,7 @@ pub proof fn stays_well_founded(before: Lemmas, after: Lemmas, name: Text) {
     resting_is_kept(before, after, name, used, name)
   }
 
+  // A new cycle would have to pass through the new proof.
   prove not rests_on(after, name, name) by { rests_through_proof(after, name, name) }
   prove every other: Text { not rests_on(after, other, other) } by {
     resting_is_kept(before, after, name, other, other)

@@ -28,8 +28,6 @@ proof fn chain_is_marked(
   } by {
     chain_is_marked(standings, lemmas, used, base, lower)
   }
-
-  prove standings.cites_non_standing(lemmas, name)
 }
 
 pub proof fn withdrawal_spreads(standings: Standings, lemmas: Lemmas, top: Text, name: Text) {
@@ -110,17 +108,6 @@ proof fn review_is_right(
   }
 
   prove every start in starts { after.rests_on_withdrawn(lemmas, start) }
-  prove every other: Text {
-    every start in starts {
-      if reaches(lemmas, other, start) { after.rests_on_withdrawn(lemmas, other) }
-    }
-  } by {
-    withdrawal_spreads(after, lemmas, other, start)
-  }
-
-  prove every other: Text {
-    if after.is_undermined(other) { after.rests_on_withdrawn(lemmas, other) }
-  }
 
   // None is missing, since a mark passes to each proof that names its lemma.
   prove every user: Text {
@@ -132,12 +119,7 @@ proof fn review_is_right(
           reaches(lemmas, user, start)
         }
       }
-    } by {
-      dependencies.rests_through_proof(lemmas, user, start)
     }
-
-    prove after.rests_on_withdrawn(lemmas, user)
-    cases cleared.cites_non_standing(lemmas, user)
   }
 
   prove every other: Text {
@@ -207,17 +189,9 @@ pub proof fn new_lemma_stands(standings: Standings, before: Lemmas, after: Lemma
     dependencies.resting_is_kept(before, after, name, other, name)
   }
 
-  prove every base: Text { not rests_on(before, name, base) } by {
-    dependencies.rests_through_proof(before, name, base)
-  }
+  prove every base: Text { not rests_on(before, name, base) }
 
   prove every used: Text {
     if cites(after, name, used) { not standings.rests_on_withdrawn(after, used) }
-  }
-
-  prove every base: Text {
-    if standings.is_withdrawn(base) { not rests_on(after, name, base) }
-  } by {
-    dependencies.rests_through_proof(after, name, base)
   }
 }
