@@ -89,7 +89,10 @@ pub fn Library.candidates(self, goal: Term) -> List<Text> {
     }
   }
 
-  @index.candidates(goal).filter(name => @standings.state(name) == :standing).sorted()
+  var names = @index.candidates(goal)
+  if not @standings.all_stand() { names.retain(name => @standings.state(name) == :standing) }
+  names.sort()
+  names
 }
 
 pub fn Library.lemma(self, name: Str) -> Lemma {

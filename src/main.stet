@@ -36,7 +36,10 @@ fn main() {
   system.private_file_modes()  // so that this machine's other users can't read what it saves
   options = cli.read<Options>("lemmas")
   folder: Path = options.data?.path() else "data"
-  with saved_state.Store = database.open_in(folder) {
+
+  // A withdrawal is one change, however many lemmas it suspends.
+  store_options = saved_state.Options { max_change_bytes: system.no_limit }
+  with saved_state.Store = database.open_in(folder, store_options) {
     database.upkeep().run(() => serve(options.listen))
   }
 }

@@ -55,6 +55,9 @@ pub fn Standings.state(self, name: Str) -> State {
   if @undermined.has(name) { :suspended } else { :standing }
 }
 
+// If so, a broad search needn't look up each candidate's state.
+pub fn Standings.all_stand(self) -> Bool { @withdrawn.size() == 0 and @undermined.size() == 0 }
+
 // Withdraws or restores a lemma, and returns the lemmas whose states changed.
 pub fn Standings.set_withdrawn(
   edit self,
