@@ -25,6 +25,7 @@ The owner has decided these:
 Withdrawing and repairing:
 - A lemma is `withdrawn` from its `WITHDRAW` until its `RESTORE`. Otherwise it's `suspended` while it rests on a withdrawn one, and else `standing`. Only standing lemmas are found, applied or named in a new proof.
 - `COMMIT` checks `open_goals`, then `not_standing`, then `name_taken`. It may replace the proof of a suspended lemma that has exactly its statement. The old proof isn't kept, so a later `RESTORE` doesn't bring it back.
+- A withdrawal, a restoration or a repair is one change, however many lemmas it affects, and other writes wait for it.
 - `APPLY` checks `no_session`, then `no_lemma`, then `not_standing`, and then the goal.
 - With 50,000 lemmas and proofs 10,000 deep, tracing, withdrawing, restoring and repairing each answer within a few seconds, and a narrow search is no slower for what's withdrawn.
 

@@ -1,6 +1,6 @@
 # Lemma search by shape
 
-A TCP server that finds a lemma by the shape of what it concludes. Store lemmas, state a goal, and ask which lemmas unify with it. Apply one to trade the goal for its premises, go back if that was a dead end, and commit the finished derivation as a new lemma.
+A TCP server that finds a lemma by the shape of what it concludes. Store lemmas, state a goal, and ask which lemmas unify with it. Apply one to trade the goal for its premises, go back if that was a dead end, and commit the finished derivation as a new lemma. A mistaken lemma can be withdrawn, and what rested on it proved afresh.
 
     stet build
     tmp/main --listen 127.0.0.1:7000 --data data
@@ -51,27 +51,43 @@ A statement is `conclusion`, or `premise, premise => conclusion`. Names are made
 | Request | What it does |
 |-|-|
 | `ADD name statement` | Stores a lemma, marked `assumed`. It can't have unknowns. |
-| `SHOW name` | Shows a lemma, and what it was proved from. |
-| `FIND term [FROM name]` | Lists the lemmas whose conclusions unify with the term. It leaves the session alone. |
+| `SHOW name` | Shows a lemma, what it was proved from, and its state unless it's standing. |
+| `FIND term [FROM name]` | Lists the standing lemmas whose conclusions unify with the term. |
+| `BASIS name [FROM name]` | Lists the assumed lemmas that it rests on, as `basis name state`. An assumed lemma lists itself. |
+| `DEPENDENTS name [FROM name]` | Lists the lemmas that rest on it, as `dependent name state`. |
+| `WITHDRAW name` | Withdraws a lemma. It replies `changed N`, where N counts the lemmas whose state changed. |
+| `RESTORE name` | Undoes that, and replies the same way. |
 | `GOAL statement` | Starts a derivation, in place of any earlier one. The premises are its hypotheses. |
 | `GOALS` | Shows the savepoint's number, the statement and the open goals. |
 | `SEARCH [goal] [FROM name]` | Does a `FIND` for an open goal. |
 | `APPLY name [goal]` | Replaces a goal with the lemma's premises, and makes a savepoint. |
 | `USE hypothesis [goal]` | Closes a goal with a hypothesis, and makes a savepoint. |
 | `BACK [savepoint]` | Goes back one step, or to that savepoint. |
-| `COMMIT name` | Stores the statement, marked `proved`, if no goal is open. |
+| `COMMIT name` | Stores the statement, marked `proved`, if no goal is open and each lemma that was applied is standing. |
 
-Goals and hypotheses are numbered from 1, and the first goal is the default. A reply is any lines of data, and then either `OK` or `ERR word message`. After `ERR maybe_saved`, or no reply, send the `ADD` or `COMMIT` again, and if the name is taken, use `SHOW` to see whether the lemma is yours.
+The commands above `GOAL` need no derivation, and leave the session alone. Goals and hypotheses are numbered from 1, and the first goal is the default. A reply is any lines of data, and then either `OK` or `ERR word message`. After `ERR maybe_saved`, or no reply, send the `ADD` or `COMMIT` again, and if the name is taken, use `SHOW` to see whether the lemma is yours. `WITHDRAW` and `RESTORE` are safe to send again, and give `changed 0` if there's nothing to do.
 
 A search lists `match name substitution` in order of name. A long list stops at `more name`, and the same request with `FROM name` continues it. A search that runs out of time stops the same way, even if it has no match yet, or gets `ERR timed_out` if it got nowhere. `undecided name` means that the substitution grew too large to tell whether that lemma fits.
 
-A name may have 100 characters, and a line 512 KiB. A statement, a substitution and the list of open goals may each have 4,000 symbols, and a session's savepoints 250,000 in all. A search or a step may take 30 seconds.
+A name may have 100 characters, and a line 512 KiB. A statement, a substitution and the list of open goals may each have 4,000 symbols, and a session's savepoints 250,000 in all. A search, a step, `BASIS` or `DEPENDENTS` may take 30 seconds.
+
+## Withdrawing and repairing
+A lemma **rests on** the lemmas that its proof names, and on all that those rest on. It's in one of three states:
+- `withdrawn`, if it was named in a `WITHDRAW` and not restored since;
+- `suspended`, if it isn't withdrawn, but rests on one that is;
+- `standing` otherwise.
+
+Searches list only standing lemmas, and `APPLY` refuses any other, as in `ERR not_standing le_step is suspended`. An open derivation may go on. But while a lemma that it has applied isn't standing, `COMMIT` gives that error for the earliest of them. `BASIS` and `DEPENDENTS` cover lemmas in any state, in order of name, and stop at `more name` after 5,000.
+
+A name stays taken in every state. But `COMMIT` may name a suspended lemma that has exactly the same statement, with the same variable names and order of premises. The new proof replaces the old, which brings back all that was suspended only through that lemma.
+
+Data from before `WITHDRAW` existed opens as it is. Once a lemma has been withdrawn, those earlier builds may refuse to open it.
 
 ## What's proved
 Searching:
 - Each substitution that a search or a step returns makes the conclusion and the goal identical. It binds no unknown to a term that contains it, even indirectly.
 - Unification ends. Unless it gives up for size, it finds a substitution whenever there is one, and finds the most general.
-- If any substitution makes a stored lemma fit the goal, the page of the search that covers its name lists it, as a match or as undecided. The lemma's unknowns are kept apart from the goal's, so a clash of names can't hide it.
+- If any substitution makes a standing lemma fit the goal, the page of the search that covers its name lists it, as a match or as undecided. It lists none that isn't standing. The lemma's unknowns are kept apart from the goal's, so a clash of names can't hide it.
 - A page is in order of name, and the next starts at a later name in the index. A search that has tried a lemma beyond its starting name isn't refused.
 
 Deriving:
@@ -81,21 +97,29 @@ Deriving:
 - Going back restores that savepoint exactly, and a step never changes an earlier one. A request that's refused leaves the session as it was.
 
 Storing:
-- Only `ADD` and `COMMIT` store anything. `COMMIT` saves nothing while a goal is open, and `ADD` marks its lemma as assumed.
+- Only `ADD` and `COMMIT` store a lemma. `COMMIT` saves nothing while a goal is open, and `ADD` marks its lemma as assumed.
 - A committed conclusion follows from its premises, by instances of the lemmas that were applied, and those are the lemmas that it names. It's the session's own statement, with a different new variable for each unknown, and has at most 4,000 symbols.
-- `ADD` and `COMMIT` succeed only after the store has confirmed the change.
-- No request changes or removes a stored lemma, stores one without indexing it, or stores one that has an unknown. The library refuses a lemma only for an unknown or a name that's taken.
+- `ADD`, `COMMIT`, `WITHDRAW` and `RESTORE` succeed only after the store has confirmed the change.
+- No request removes a lemma, changes its statement, or replaces its proof unless it's suspended. None stores a lemma without indexing it, or stores one that has an unknown.
+- The library refuses a lemma only for an unknown, a proof that uses one that isn't standing, or a name that's taken and that it can't repair.
 
-Those proofs start at a parsed request, and stop where its answer is turned into text. They're about calls that don't panic or run out of memory, and take the storage library on trust. That no lemma is changed or removed is also checked on every save.
+Withdrawing:
+- After every change, each lemma is in the state that's defined above. So no standing lemma rests on a withdrawn one, and none is suspended without cause.
+- No lemma rests on itself, and `APPLY` and `COMMIT` succeed only with standing lemmas.
+- `WITHDRAW` and `RESTORE` act on just the lemma that they name, and count just the lemmas whose state changed. `ADD` and `COMMIT` withdraw and restore nothing.
+- A page of `BASIS` or `DEPENDENTS` has just the lemmas that it should, from its start to the next page's, in order and with their states.
+
+Those proofs start at a parsed request, and stop where its answer is turned into text. They're about calls that don't panic or run out of memory, and take the storage library on trust. That no lemma is removed, and only a suspended one's proof changes, is also checked on every save.
 
 ## What's only tested
-- Reading requests and writing replies, the word that a refusal gives, what `SHOW` and `GOALS` show, and that each connection has its own session. Random commands from two clients are compared with a plain model of the protocol, in src/model.tests.
+- Reading requests and writing replies, the word that a refusal gives, the lemma that `not_standing` names, what `SHOW` and `GOALS` show, and that each connection has its own session. Random commands from two clients are compared with a plain model of the protocol, in src/model.tests.
 - That a statement, which is saved as text, reads back the same, and that the index is laid out as earlier builds saved it.
 - That a lemma is undecided, or unification gives up, only past the size limit.
-- That paging lists each lemma once, that a page with no match says `more` only when time ran out, and that the names after `proved` come once each, in order of use.
+- That paging lists each lemma once, that the pages of `BASIS` and `DEPENDENTS` come to an end, that a page with no match says `more` only when time ran out, and that the names after `proved` come once each, in order of use.
 - The limits on names, lines, savepoints and silence, and that requests within them are accepted.
 - That a step that's out of time is refused, and that a slow search ends its page.
-- That a confirmed lemma survives a crash, a power failure or a bad disk, and that one that's `not_saved` isn't there.
+- That a confirmed lemma, withdrawal, restoration or new proof survives a crash, a power failure or a bad disk, along with the states that follow from it, and that one that's `not_saved` isn't there.
+- That an earlier build's data works, and that tracing, withdrawing and repairing are quick among 50,000 lemmas with proofs 10,000 deep, in test/withdraw.py.
 
 ## The code
-In src/, `terms`, `substitutions` and `unification` are the logic, and `syntax` is its text. `shapes` is the discrimination tree, `library` saves it with the lemmas, and `search` uses both. `derivations`, `generalization` and `sessions` track a proof. `talk`, `protocol`, `commands` and `replies` serve a connection. The longer proofs are in src/proofs/.
+In src/, `terms`, `substitutions` and `unification` are the logic, and `syntax` is its text. `shapes` is the discrimination tree, `library` saves it with the lemmas, and `search` uses both. `dependencies` follows proofs, `standings` keeps the lemmas' states, and `tracing` lists them. `derivations`, `generalization` and `sessions` track a proof. `talk`, `protocol`, `commands` and `replies` serve a connection. The longer proofs are in src/proofs/.
