@@ -510,6 +510,19 @@ test "a withdrawal or a restoration that fails to save is reported as an ADD is"
   })
 }
 
+test "whatever fails, a withdrawal that's sent again and confirmed is kept" {
+  with_server(() => {
+    send_all("ann", ["ADD a p"])
+    _ = simulate(() => send("ann", "WITHDRAW a"))
+    wait(1m)  // This lets a slow save end.
+    expect send("bob", "WITHDRAW a") is "changed 0\nOK" | "changed 1\nOK"
+
+    power_loss()
+    start([])
+    expect state("a") == "withdrawn"
+  })
+}
+
 test "whatever fails, a withdrawal or a restoration is saved whole or not at all" {
   with_server(() => {
     send_all("ann", ["ADD a p", "GOAL p", "APPLY a", "COMMIT b"])
