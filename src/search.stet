@@ -96,6 +96,14 @@ pub fn find(
       from <= found.name and (at == names.size or found.name <= names[at])
     }
 
+    // The prover can work this out, but takes a minute to.
+    invariant every found in matches {
+      saved.standings.state(found.name) == :standing
+        and if found.bindings is some(bindings) {
+          fits(saved, found.name, goal, generation, bindings) and is_resolved(bindings)
+        }
+    }
+
     invariant every i in 0..at {
       every solution: Substitution {
         if from <= names[i] and fits(saved, names[i], goal, generation, solution) {
