@@ -109,7 +109,7 @@ Withdrawing:
 - `WITHDRAW` and `RESTORE` act on just the lemma that they name, and count just the lemmas whose state changed. `ADD` and `COMMIT` withdraw and restore nothing.
 - A page of `BASIS` or `DEPENDENTS` has just the lemmas that it should, from its start to the next page's, in order and with their states.
 
-Those proofs start at a parsed request, and stop where its answer is turned into text. They're about calls that don't panic or run out of memory, and take the storage library on trust. That no lemma is removed, and only a suspended one's proof changes, is also checked on every save.
+Those proofs start at a parsed request, and stop where its answer is turned into text. They're about calls that don't panic or run out of memory, and take the storage library on trust. They assume that an earlier build's proofs name only lemmas that were stored before them. That no lemma is removed, and only a suspended one's proof changes, is also checked on every save.
 
 ## What's only tested
 - Reading requests and writing replies, the word that a refusal gives, the lemma that `not_standing` names, what `SHOW` and `GOALS` show, and that each connection has its own session. Random commands from two clients are compared with a plain model of the protocol, in src/model.tests.
