@@ -1,7 +1,7 @@
 # Notes
 
 ## Open questions
-None.
+- Should a circular proof have an error word of its own? The ticket lets `COMMIT` prove a standing, assumed lemma, and doesn't mention a proof that applies that very lemma, or one that rests on it. Storing that would break rule 9, so it's refused. The word is `name_taken`, which clients already got for it, and the message gives the cause.
 
 ## Rules that must always hold
 1. A substitution that I'm given makes the lemma's conclusion and my goal identical.
@@ -13,11 +13,13 @@ None.
 7. A confirmed lemma's name and statement are never lost or changed, and no confirmed withdrawal, restoration or new proof is lost.
 8. No standing lemma ever rests on a withdrawn one, whatever other connections are doing, and after any crash.
 9. No lemma ever rests on itself.
+10. Once a lemma is confirmed as proved, it never goes back to being assumed, even after a crash.
+11. Proving a lemma changes no statement, and no other lemma's proof.
 
 ## Other rules
 The owner has decided these:
 - Callers are trusted, so there's no sign-in or quota, and anyone may store, withdraw or restore a lemma. One client can fill the library or the memory, and when memory runs short, large sessions are cut off with no reply.
-- `assumed` marks a lemma that was stored without a derivation, and `proved` means that it follows from the lemmas that were applied. Neither says that it's true.
+- `assumed` marks a lemma that has been given no derivation so far, and `proved` means that it follows from the lemmas that were applied. Neither says that it's true.
 - Terms are first-order, with no binders, types or equations. So `add(a, b)` doesn't fit `add(b, a)`.
 - The limit is 4,000 symbols. A lemma whose substitution is over it is listed as `undecided` and can't be applied, even if it fits.
 - Searches are in order of name, though each page then gathers and sorts all of the index's candidates again.
@@ -28,6 +30,10 @@ Withdrawing and repairing:
 - A withdrawal, a restoration or a repair is one change, however many lemmas it affects, and other writes wait for it.
 - `APPLY` checks `no_session`, then `no_lemma`, then `not_standing`, and then the goal.
 - With 50,000 lemmas and proofs 10,000 deep, tracing, withdrawing, restoring and repairing each answer within a few seconds, and a narrow search is no slower for what's withdrawn.
+
+Proving a lemma that was assumed:
+- `COMMIT` may also name a standing, assumed lemma that has exactly its statement, unless the proof rests on that lemma. That's judged by the library as it is at the `COMMIT`, and not at each `APPLY`. So of two lemmas that are proved from each other, only the first to commit is taken.
+- It changes no lemma's state. With 50,000 lemmas it answers within a few seconds, and other writes wait for it.
 
 Sessions and requests:
 - A session belongs to its connection, and isn't saved. It ends when that closes, or after 8 hours of silence. It also ends if a line takes over a minute to arrive, or a reply can't be sent for a minute.
