@@ -1,9 +1,9 @@
 // The saved lemmas and their index, which all sessions share.
 import server/saved_state
 import server/store
-import ./dependencies { is_well_founded, Lemmas }
+import ./dependencies { is_well_founded, Lemmas, with_dependents }
 import ./derivations { Theorem }
-import ./refusal { NotStanding, Refusal }
+import ./refusal { CircularProof, NotStanding, Refusal }
 import ./shapes { has_shape }
 import ./standings { new_lemma_stands, new_proof_is_safe, Standings }
 import ./terms { is_closed_statement, Statement, Term }
@@ -31,16 +31,19 @@ pub const database = saved_state.Database<Library>.new()
 
 pub Library is saved_state.Stored {
   fn rules(before: Library, after: Library, edit tx: saved_state.Tx) {
-    only_repairs = after.lemmas.all_changes(before.lemmas, (name, old_row, new_row) => {
+    only_new_proofs = after.lemmas.all_changes(before.lemmas, (name, old_row, new_row) => {
       earlier = old_row else return true
       later = new_row else return false
-      before.standings.state(name) == :suspended
+      state = before.standings.state(name)
+      (state == :suspended or (state == :standing and earlier.origin is :assumed))
         and later.statement == earlier.statement
         and later.origin is :proved(_)
     })
 
-    is_kept =
-      tx.keeps_rule("no lemma is removed, and only a suspended one's proof changes", only_repairs)
+    is_kept = tx.keeps_rule(
+      "a lemma changes only by getting a proof, while it's suspended or a standing assumption",
+      only_new_proofs,
+    )
     proved require is_kept
 
     if not tx.skips_proof {
@@ -159,8 +162,15 @@ pub fn Library.can_repair(self, name: Str, statement: Statement) -> Bool {
   @standings.state(name) == :suspended and @lemmas.get(name)?.statement == statement
 }
 
-// Stores a new lemma, or a new proof of a suspended one. That proof can't be circular, because no
-// standing lemma rests on a suspended one.
+// Whether that lemma is standing and assumed, and has just this statement.
+pub fn Library.assumes(self, name: Str, statement: Statement) -> Bool {
+  @standings.state(name) == :standing
+    and @lemmas.read(name, lemma => lemma.origin is :assumed and lemma.statement == statement)
+      == true
+}
+
+// Stores a new lemma, the first proof of an assumed one, or a new proof of a suspended one. A
+// repair can't be circular, because no standing lemma rests on a suspended one.
 pub fn Library.commit(edit self, name: Text, theorem: Theorem, lemmas_used: List<Text>) {
   claim succeeds
     == ((every used in lemmas_used { (old self).is_standing(used) })
@@ -178,6 +188,7 @@ pub fn Library.commit(edit self, name: Text, theorem: Theorem, lemmas_used: List
 
   for used in lemmas_used { @require_standing(used) }
   lemma = Lemma { statement: theorem.statement, origin: :proved(lemmas_used) }
+  if @assumes(name, lemma.statement) { return @prove_assumption(name, lemma) }
   if not @can_repair(name, lemma.statement) { return @insert(name, lemma) }
   @lemmas.put(name, lemma)
   prove if (old self).is_sound() {
@@ -187,6 +198,13 @@ pub fn Library.commit(edit self, name: Text, theorem: Theorem, lemmas_used: List
   }
 
   @standings.review(@lemmas, name)
+}
+
+// The lemma and all that its proof uses are standing, so no state changes.
+fn Library.prove_assumption(edit self, name: Text, lemma: Lemma) {
+  dependents = with_dependents(@lemmas, [name])
+  if lemma.lemmas_used().any(used => dependents.has(used)) { fail CircularProof { name } }
+  @lemmas.put(name, lemma)
 }
 
 fn Library.insert(edit self, name: Str, lemma: Lemma) {

@@ -5,11 +5,12 @@ fn lemma_of(statement: Str, origin: Origin = :assumed) -> Lemma {
   Lemma { statement: parse_statement(statement), origin }
 }
 
-// Whether the store lets this be done to a library in which `a` stands, and `s` rests on the
-// withdrawn `w`.
+// Whether the store lets this be done to a library in which the assumed `a` and the proved `t`
+// stand, and `s` rests on the withdrawn `w`.
 fn is_allowed(change: fn(edit Library)) -> Bool {
   var before = Library(), tx = fake_tx("", Moment.epoch())
   before.insert("a", lemma_of("p"))
+  before.insert("t", lemma_of("p", :proved(["a"])))
   before.insert("w", lemma_of("p"))
   before.insert("s", lemma_of("p", :proved(["w"])))
   _ = before.set_withdrawn("w", true)
@@ -21,8 +22,12 @@ fn is_allowed(change: fn(edit Library)) -> Bool {
 
 expect is_allowed((edit saved) => saved.insert("b", lemma_of("q")))
 expect not is_allowed((edit saved) => saved.lemmas.put("a", lemma_of("q")))
-expect not is_allowed((edit saved) => saved.lemmas.put("a", lemma_of("p", :proved([]))))
+expect is_allowed((edit saved) => saved.lemmas.put("a", lemma_of("p", :proved([]))))
+expect not is_allowed((edit saved) => saved.lemmas.put("a", lemma_of("q", :proved([]))))
 expect not is_allowed((edit saved) => saved.lemmas.remove("a"))
+
+expect not is_allowed((edit saved) => saved.lemmas.put("t", lemma_of("p", :proved([]))))
+expect not is_allowed((edit saved) => saved.lemmas.put("t", lemma_of("p")))
 
 expect is_allowed((edit saved) => saved.lemmas.put("s", lemma_of("p", :proved(["a"]))))
 expect not is_allowed((edit saved) => saved.lemmas.put("s", lemma_of("q", :proved(["a"]))))

@@ -678,6 +678,126 @@ test "whatever fails, a new proof is saved with the states that follow from it, 
   })
 }
 
+// ## Proving what was assumed
+
+// `ra` is proved from `pa` and `pr`, which is assumed, though it follows from `qr` and `pq`.
+fn build_on_pr() {
+  send_all("setup", ["ADD pq p(X) => q(X)", "ADD qr q(X) => r(X)", "ADD pr p(X) => r(X)"])
+  send_all("setup", ["ADD pa p(a)", "GOAL r(a)", "APPLY pr", "APPLY pa", "COMMIT ra"])
+}
+
+fn derive_pr(connection: Str) {
+  send_all(connection, ["GOAL p(X) => r(X)", "APPLY qr", "APPLY pq", "USE 1"])
+}
+
+const assumed_pr = "lemma pr p(X) => r(X)\nassumed\nOK"
+const proved_pr = "lemma pr p(X) => r(X)\nproved qr pq\nOK"
+
+test "an assumed lemma can be proved once, and its proof's assumptions take its place" {
+  with_server(() => {
+    build_on_pr()
+    expect send("ann", "BASIS ra") == "basis pa standing\nbasis pr standing\nOK"
+    derive_pr("ann")
+    expect send("ann", "COMMIT pr") == proved_pr
+    for request in ["COMMIT pr", "ADD pr p(X) => r(X)"] {
+      expect refusal("ann", request) == "name_taken"
+    }
+
+    expect send("ann", "SHOW pr") == proved_pr
+    expect send("ann", "BASIS pr") == "basis pq standing\nbasis qr standing\nOK"
+    expect send("ann", "BASIS ra") == "basis pa standing\nbasis pq standing\nbasis qr standing\nOK"
+    expect send("ann", "DEPENDENTS pq") == "dependent pr standing\ndependent ra standing\nOK"
+    expect send("ann", "SHOW ra") == "lemma ra r(a)\nproved pr pa\nOK"
+    expect send("ann", "FIND r(b)") == "match pr ?X.1 = b\nmatch qr ?X.1 = b\nOK"
+  })
+}
+
+test "proving an assumed lemma needs its exact statement, no open goal, and standing lemmas" {
+  with_server(() => {
+    build_on_pr()
+    send_all("ann", ["GOAL p(Y) => r(Y)", "APPLY qr", "APPLY pq", "USE 1"])
+    expect refusal("ann", "COMMIT pr") == "name_taken"
+    send_all("ann", ["GOAL p(X) => r(X)", "APPLY qr", "APPLY pq"])
+    expect refusal("ann", "COMMIT pr") == "open_goals"
+    send_all("ann", ["USE 1"])
+
+    expect send("ann", "WITHDRAW pr") == "changed 2\nOK"
+    expect refusal("ann", "COMMIT pr") == "name_taken"
+    expect send("ann", "RESTORE pr") == "changed 2\nOK"
+
+    expect send("ann", "WITHDRAW pq") == "changed 1\nOK"
+    expect refusal("ann", "COMMIT pr") == "not_standing"
+    expect send("ann", "RESTORE pq") == "changed 1\nOK"
+
+    expect send("ann", "SHOW pr") == assumed_pr
+    expect send("ann", "COMMIT pr") == proved_pr
+  })
+}
+
+test "an assumed statement is compared once unknowns are variables, with its premises in order" {
+  with_server(() => {
+    send_all("ann", ["ADD same p(V1) => p(V1)", "GOAL p(?x) => p(?x)", "USE 1"])
+    expect send("ann", "COMMIT same") == "lemma same p(V1) => p(V1)\nproved\nOK"
+    expect send("ann", "BASIS same") == "OK"
+
+    send_all("ann", ["ADD first p, q => p", "GOAL q, p => p", "USE 2"])
+    expect refusal("ann", "COMMIT first") == "name_taken"
+  })
+}
+
+test "a derivation that applied an assumed lemma goes on once that's proved" {
+  with_server(() => {
+    build_on_pr()
+    stated = send("bob", "GOAL p(b) => r(b)")
+    send_all("bob", ["APPLY pr"])
+    derive_pr("ann")
+    send_all("ann", ["COMMIT pr"])
+
+    expect send("bob", "GOALS") == "savepoint 1 p(b) => r(b)\ngoal 1 p(b)\nOK"
+    send_all("bob", ["USE 1"])
+    expect send("bob", "COMMIT rb") == "lemma rb p(b) => r(b)\nproved pr\nOK"
+    expect send("bob", "BACK 0") == stated
+  })
+}
+
+test "a lemma that was assumed keeps its proof after a power failure, and can be repaired" {
+  with_server(() => {
+    build_on_pr()
+    derive_pr("ann")
+    send_all("ann", ["COMMIT pr", "GOAL p(b) => r(b)", "APPLY pr", "USE 1", "COMMIT rb"])
+
+    power_loss()
+    start([])
+    expect send("bob", "WITHDRAW pq") == "changed 4\nOK"
+    expect send("bob", "SHOW pr") == "lemma pr p(X) => r(X)\nproved qr pq\nsuspended\nOK"
+    send_all("bob", ["ADD qall q(X)", "GOAL p(X) => r(X)", "APPLY qr", "APPLY qall"])
+    expect send("bob", "COMMIT pr") == "lemma pr p(X) => r(X)\nproved qr qall\nOK"
+    expect send("bob", "BASIS rb") == "basis qall standing\nbasis qr standing\nOK"
+  })
+}
+
+test "an assumed lemma can't be proved from itself, or from one that rests on it" {
+  with_server(() => {
+    store_chain()
+    send_all("ann", ["GOAL p", "APPLY {each("a", "b", "c")}"])
+    expect send("ann", "COMMIT a") == "ERR name_taken this proof rests on a itself"
+    expect send("ann", "BASIS c") == "basis a standing\nOK"
+
+    send_all("ann", ["BACK", "APPLY spare"])
+    expect send("ann", "COMMIT a") == "lemma a p\nproved spare\nOK"
+  })
+}
+
+test "a proof stops being circular once a repair has taken the lemma out from under it" {
+  with_server(() => {
+    store_chain()
+    send_all("ann", ["GOAL p", "APPLY c"])
+    expect refusal("ann", "COMMIT a") == "name_taken"
+    send_all("bob", ["WITHDRAW a", "GOAL p", "APPLY spare", "COMMIT b", "RESTORE a"])
+    expect send("ann", "COMMIT a") == "lemma a p\nproved c\nOK"
+  })
+}
+
 // ## Against a model
 
 fn compare(connection: Str, command: Command, edit plain: Model, edit attempt: Attempt) {

@@ -212,9 +212,17 @@ fn Model.set_withdrawn(edit self, name: Text, is_withdrawn: Bool) -> Text {
 fn Model.store(edit self, name: Text, rule: Rule, applied: List<Text>?) {
   if rule.names().any(part => is_unknown(part)) { fail refused("has_unknowns") }
   if @lemmas.find_where(lemma => lemma.name == name) is some(at) {
-    is_repair =
-      applied is not none and @state(name) == "suspended" and @lemmas[at].rule.text() == rule.text()
-    if not is_repair { fail refused("name_taken") }
+    names = applied else fail refused("name_taken")
+    if @lemmas[at].rule.text() != rule.text()
+        or @state(name) == "withdrawn"
+        or (@state(name) == "standing" and @lemmas[at].applied is not none) {
+      fail refused("name_taken")
+    }
+
+    if names.any(used => used == name or @supports(used).has(name)) {
+      fail refused("name_taken this proof rests on {name}")
+    }
+
     _ = @lemmas.remove(at)
   }
 

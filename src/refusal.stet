@@ -19,3 +19,6 @@ pub table Refusal | message: Str {
 
 // A refusal whose message names the lemma that can't be used.
 pub data NotStanding { name: Text, state: State }
+
+// A refusal of a proof that rests on the assumed lemma that it would prove.
+pub data CircularProof { name: Text }

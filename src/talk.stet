@@ -5,7 +5,7 @@ import scan
 import server/listener
 import ./commands
 import ./protocol { UnknownCommand }
-import ./refusal { NotStanding, Refusal }
+import ./refusal { CircularProof, NotStanding, Refusal }
 import ./sessions { Session }
 
 // The largest statement fits in this, even if every name in it is as long as a name can be.
@@ -34,6 +34,7 @@ pub fn handle_connection(edit connection: listener.Connection) {
         scan.ParseError(problem) => "ERR syntax column {problem.column}: {problem.message}"
         Refusal(reason) => "ERR {reason.name} {reason.message}"
         NotStanding(lemma) => "ERR not_standing {lemma.name} is {lemma.state.name}"
+        CircularProof(lemma) => "ERR name_taken this proof rests on {lemma.name} itself"
         error.Error(failure) => report_failed_save(failure)
       }
     }
