@@ -798,6 +798,82 @@ test "a proof stops being circular once a repair has taken the lemma out from un
   })
 }
 
+test "of three assumed lemmas that are proved from each other at once, one stays assumed" {
+  with_server(() => {
+    send_all("setup", ["ADD a0 p", "ADD a1 p", "ADD a2 p"])
+    for i in 0..3 { send_all("client-{i}", ["GOAL p", "APPLY a{(i + 1) % 3}"]) }
+
+    words = simulate(only: [], () => tasks.map_index(3, i => refusal("client-{i}", "COMMIT a{i}")))
+    expect words.count(word => word is none) == 2
+    expect words.find_where(word => word == "name_taken") is some(loser)
+      and [0, 1, 2].all(i => send("ann", "BASIS a{i}") == "basis a{loser} standing\nOK")
+  })
+}
+
+test "when two sessions prove one assumed lemma at once, the one who is told OK has the proof" {
+  with_server(() => {
+    send_all("setup", ["ADD a p", "ADD b0 p", "ADD b1 p"])
+    for i in 0..2 { send_all("client-{i}", ["GOAL p", "APPLY b{i}"]) }
+
+    words = simulate(only: [], () => tasks.map_index(2, i => refusal("client-{i}", "COMMIT a")))
+    expect words.count(word => word == "name_taken") == 1
+    expect words.find_where(word => word is none) is some(winner)
+      and send("ann", "SHOW a") == "lemma a p\nproved b{winner}\nOK"
+  })
+}
+
+test "a first proof that races a withdrawal of what it uses is refused, or else is suspended" {
+  with_server(() => {
+    store_chain()
+    for i in 0..2 { send_all("client-{i}", ["GOAL p", "APPLY spare"]) }
+
+    requests = ["COMMIT a", "WITHDRAW spare"]
+    replies = simulate(only: [], () => tasks.map_index(2, i => send("client-{i}", requests[i])))
+    if replies[0] == "lemma a p\nproved spare\nOK" {
+      expect replies[1] == "changed 4\nOK" and states(["a", "c"]) == ["suspended", "suspended"]
+    } else {
+      expect replies == ["ERR not_standing spare is withdrawn", "changed 1\nOK"]
+      expect send("ann", "BASIS c") == "basis a standing\nOK" and state("c") == "standing"
+    }
+  })
+}
+
+test "a first proof that fails to save is reported as an ADD is" {
+  with_server(() => {
+    build_on_pr()
+    derive_pr("ann")
+    is_full = each(true, false)
+    set_disk_fault(if is_full { :full } else { :error })
+    expect refusal("ann", "COMMIT pr") == if is_full { "not_saved" } else { "maybe_saved" }
+    if is_full {
+      expect send("ann", "SHOW pr") == assumed_pr and send("ann", "DEPENDENTS pq") == "OK"
+      set_disk_fault(:ok)
+      expect send("ann", "COMMIT pr") == proved_pr
+    }
+  })
+}
+
+test "whatever fails, a lemma that was confirmed or shown as proved isn't assumed again" {
+  with_server(() => {
+    send_all("ann", ["ADD a p", "ADD b p", "GOAL p", "APPLY b"])
+    reply = simulate(() => send("ann", "COMMIT a"))
+    shown_earlier = send("bob", "SHOW a")
+    wait(1m)  // This lets a slow save end.
+    power_loss()
+    start([])
+
+    proved = "lemma a p\nproved b\nOK"
+    shown = send("cy", "SHOW a")
+    dependents = send("cy", "DEPENDENTS b")
+    if shown == proved {
+      expect dependents == "dependent a standing\nOK" and not reply.starts_with("ERR not_saved")
+    } else {
+      expect shown == "lemma a p\nassumed\nOK" and dependents == "OK"
+      expect reply != proved and shown_earlier != proved
+    }
+  })
+}
+
 // ## Against a model
 
 fn compare(connection: Str, command: Command, edit plain: Model, edit attempt: Attempt) {
