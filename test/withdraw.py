@@ -9,9 +9,9 @@ from run import Client, add_from_many_clients, running_server
 DEPTH = 10_000
 
 
-def ask_promptly(client, request):
+def ask_promptly(client, request, ending="OK"):
     started = time.monotonic()
-    lines = client.ask(request)
+    lines = client.ask(request, ending)
     assert time.monotonic() - started < 5, f"{request} took too long"
     return lines
 
@@ -24,15 +24,18 @@ def all_pages(client, request):
     return lines
 
 
-def use_earlier_data():
-    """The last build without WITHDRAW saved this. It proved qa by pq and pa, and ra by qr and qa."""
+def unpack(archive_name):
     folder = Path("earlier")
     folder.mkdir(mode=0o700)
-    with tarfile.open(Path(__file__).with_name("before_withdrawals.tar.gz")) as archive:
+    with tarfile.open(Path(__file__).with_name(archive_name)) as archive:
         for file in archive:
             (folder / file.name).write_bytes(archive.extractfile(file).read())
+    return folder
 
-    with running_server("--data", folder):
+
+def use_earlier_data():
+    """The last build without WITHDRAW saved this. It proved qa by pq and pa, and ra by qr and qa."""
+    with running_server("--data", unpack("before_withdrawals.tar.gz")):
         client = Client()
         assert client.ask("BASIS ra") == [f"basis {name} standing" for name in ["pa", "pq", "qr"]]
         assert client.ask("BASIS ra FROM pb") == ["basis pq standing", "basis qr standing"]
@@ -78,5 +81,6 @@ def use_large_library():
         assert all_pages(client, "DEPENDENTS c1") == [f"dependent {c} standing" for c in stacked]
 
 
-use_earlier_data()
-use_large_library()
+if __name__ == "__main__":
+    use_earlier_data()
+    use_large_library()
