@@ -1,11 +1,11 @@
 // The saved lemmas and their index, which all sessions share.
 import server/saved_state
 import server/store
-import ./dependencies { is_well_founded, Lemmas, with_dependents }
+import ./dependencies { is_well_founded, Lemmas, reaches, with_dependents }
 import ./derivations { Theorem }
 import ./refusal { CircularProof, NotStanding, Refusal }
 import ./shapes { has_shape }
-import ./standings { new_lemma_stands, new_proof_is_safe, Standings }
+import ./standings { new_proof_is_safe, Standings, states_are_kept }
 import ./terms { is_closed_statement, Statement, Term }
 
 pub type Origin = assumed | proved(lemmas_used: List<Text>)
@@ -164,9 +164,17 @@ pub fn Library.can_repair(self, name: Str, statement: Statement) -> Bool {
 
 // Whether that lemma is standing and assumed, and has just this statement.
 pub fn Library.assumes(self, name: Str, statement: Statement) -> Bool {
+  claim result
+    == (@lemmas.row(name) == Lemma { statement, origin: :assumed } and @is_standing(name))
+
   @standings.state(name) == :standing
     and @lemmas.read(name, lemma => lemma.origin is :assumed and lemma.statement == statement)
       == true
+}
+
+// A proof from these lemmas would make the named one rest on itself.
+pub spec fn is_circular(lemmas: Lemmas, name: Text, lemmas_used: [Text]) -> Bool {
+  any used in lemmas_used { reaches(lemmas, used, name) }
 }
 
 // Stores a new lemma, the first proof of an assumed one, or a new proof of a suspended one. A
@@ -175,9 +183,27 @@ pub fn Library.commit(edit self, name: Text, theorem: Theorem, lemmas_used: List
   claim succeeds
     == ((every used in lemmas_used { (old self).is_standing(used) })
       and ((old self).accepts(name, theorem.statement)
-        or (old self).can_repair(name, theorem.statement)))
+        or (old self).can_repair(name, theorem.statement)
+        or ((old self).assumes(name, theorem.statement)
+          and not is_circular(old @lemmas, name, lemmas_used))))
   claim if succeeds {
     @lemmas.row(name) == Lemma { statement: theorem.statement, origin: :proved(lemmas_used) }
+  }
+
+  // It changes no statement and no other lemma, and a refusal changes nothing.
+  claim if (old @lemmas).row(name) is some(earlier) {
+    @lemmas.row(name)?.statement == earlier.statement
+  }
+
+  claim every other: Text {
+    other == name or @lemmas.row(other) == (old @lemmas).row(other)
+  }
+
+  claim if fails { identical(self, old self) }
+
+  // Proving an assumed lemma changes no state, and doesn't index it again.
+  claim if (old self).assumes(name, theorem.statement) {
+    identical(@standings, old @standings) and identical(@index, old @index)
   }
 
   claim every other: Text {
@@ -202,9 +228,17 @@ pub fn Library.commit(edit self, name: Text, theorem: Theorem, lemmas_used: List
 
 // The lemma and all that its proof uses are standing, so no state changes.
 fn Library.prove_assumption(edit self, name: Text, lemma: Lemma) {
+  proved require @assumes(name, lemma.statement)
+  proved require every used in lemma.lemmas_used() { @is_standing(used) }
+  claim fails == is_circular(old @lemmas, name, lemma.lemmas_used())
+  claim if (old self).is_sound() { @is_sound() }
+
   dependents = with_dependents(@lemmas, [name])
   if lemma.lemmas_used().any(used => dependents.has(used)) { fail CircularProof { name } }
   @lemmas.put(name, lemma)
+  prove if (old self).is_sound() { @is_sound() } by {
+    states_are_kept(@standings, old @lemmas, @lemmas, name)
+  }
 }
 
 fn Library.insert(edit self, name: Str, lemma: Lemma) {
@@ -215,7 +249,7 @@ fn Library.insert(edit self, name: Str, lemma: Lemma) {
   if @lemmas.has(name) { fail Refusal.name_taken }
   @lemmas.insert(name, lemma)
   prove if (old self).is_sound() { @is_sound() } by {
-    new_lemma_stands(@standings, old @lemmas, @lemmas, name)
+    states_are_kept(@standings, old @lemmas, @lemmas, name)
   }
 
   @index.add(name, lemma.statement.conclusion)

@@ -14,6 +14,7 @@ import ./talk
 // No lemma is stored behind the back of the claims on commands.run.
 claim never uses saved_state.Database.change except [commands.run]
 claim never uses Library.insert except [Library.assume, Library.commit]
+claim never uses Library.prove_assumption except [Library.commit]
 
 data Options is cli.Cli {
   listen: net.Address,  // where clients connect

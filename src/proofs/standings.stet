@@ -135,11 +135,14 @@ proof fn review_is_right(
   }
 }
 
-// A lemma that's new or suspended gets a proof from standing ones.
+// A lemma gets a proof from standing ones. If it's new or suspended, none of those can rest on it.
 pub proof fn new_proof_is_safe(standings: Standings, before: Lemmas, after: Lemmas, name: Text) {
   require dependencies.differ_only_at(before, after, name)
   require dependencies.is_well_founded(before) and standings.is_current(before)
-  require before.row(name) is none or standings.state(name) == :suspended
+  require before.row(name) is none or standings.state(name) == :suspended or every used: Text {
+    if cites(after, name, used) { not reaches(before, used, name) }
+  }
+
   require every used: Text {
     if cites(after, name, used) {
       before.row(used) is not none and standings.state(used) == :standing
@@ -170,10 +173,16 @@ pub proof fn new_proof_is_safe(standings: Standings, before: Lemmas, after: Lemm
   }
 }
 
-// Nothing rests on a new lemma, and it stands, so there's nothing to review.
-pub proof fn new_lemma_stands(standings: Standings, before: Lemmas, after: Lemmas, name: Text) {
-  require dependencies.differ_only_at(before, after, name) and before.row(name) is none
+// A lemma that's new, or standing and assumed, gets a proof from standing ones. So nothing comes to
+// rest on a withdrawn lemma or stops resting on one, and there's nothing to review.
+pub proof fn states_are_kept(standings: Standings, before: Lemmas, after: Lemmas, name: Text) {
+  require dependencies.differ_only_at(before, after, name)
   require dependencies.is_well_founded(before) and standings.is_current(before)
+  require every used: Text { not cites(before, name, used) }
+  require before.row(name) is none or every used: Text {
+    if cites(after, name, used) { not reaches(before, used, name) }
+  }
+
   require every used: Text {
     if cites(after, name, used) {
       before.row(used) is not none and standings.state(used) == :standing
@@ -184,14 +193,28 @@ pub proof fn new_lemma_stands(standings: Standings, before: Lemmas, after: Lemma
   claim standings.is_current(after)
 
   new_proof_is_safe(standings, before, after, name)
-  prove every other: Text { not rests_on(after, other, name) } by {
-    dependencies.rests_only_on_stored(before, other, name)
-    dependencies.resting_is_kept(before, after, name, other, name)
-  }
-
   prove every base: Text { not rests_on(before, name, base) }
 
   prove every used: Text {
     if cites(after, name, used) { not standings.rests_on_withdrawn(after, used) }
+  } by {
+    dependencies.rests_through_proof(after, name, name)
+  }
+
+  prove every base: Text {
+    if rests_on(after, name, base) { not standings.is_withdrawn(base) }
+  } by {
+    dependencies.rests_through_proof(after, name, base)
+  }
+
+  prove every other: Text {
+    every base: Text {
+      if standings.is_withdrawn(base) {
+        rests_on(before, other, base) == rests_on(after, other, base)
+      }
+    }
+  } by {
+    dependencies.resting_is_kept(before, after, name, other, base)
+    dependencies.resting_is_kept(after, before, name, other, base)
   }
 }
