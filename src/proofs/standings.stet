@@ -193,14 +193,6 @@ pub proof fn states_are_kept(standings: Standings, before: Lemmas, after: Lemmas
   claim standings.is_current(after)
 
   new_proof_is_safe(standings, before, after, name)
-  prove every base: Text { not rests_on(before, name, base) }
-
-  prove every used: Text {
-    if cites(after, name, used) { not standings.rests_on_withdrawn(after, used) }
-  } by {
-    dependencies.rests_through_proof(after, name, name)
-  }
-
   prove every base: Text {
     if rests_on(after, name, base) { not standings.is_withdrawn(base) }
   } by {
