@@ -1,6 +1,6 @@
 # Lemma search by shape
 
-A TCP server that finds a lemma by the shape of what it concludes. Store lemmas, state a goal, and ask which lemmas unify with it. Apply one to trade the goal for its premises, go back if that was a dead end, and commit the finished derivation as a new lemma. A mistaken lemma can be withdrawn, and what rested on it proved afresh.
+A TCP server that finds a lemma by the shape of what it concludes. Store lemmas, state a goal, and ask which lemmas unify with it. Apply one to trade the goal for its premises, go back if that was a dead end, and commit the finished derivation as a new lemma. A lemma can be assumed first and proved later. A mistaken one can be withdrawn, and what rested on it proved afresh.
 
     stet build
     tmp/main --listen 127.0.0.1:7000 --data data
@@ -63,9 +63,9 @@ A statement is `conclusion`, or `premise, premise => conclusion`. Names are made
 | `APPLY name [goal]` | Replaces a goal with the lemma's premises, and makes a savepoint. |
 | `USE hypothesis [goal]` | Closes a goal with a hypothesis, and makes a savepoint. |
 | `BACK [savepoint]` | Goes back one step, or to that savepoint. |
-| `COMMIT name` | Stores the statement, marked `proved`, if no goal is open and each lemma that was applied is standing. |
+| `COMMIT name` | Stores the statement, marked `proved`, if no goal is open and each lemma that was applied is standing. The name is new, or that of a lemma to repair or to prove, as below. |
 
-The commands above `GOAL` need no derivation, and leave the session alone. Goals and hypotheses are numbered from 1, and the first goal is the default. A reply is any lines of data, and then either `OK` or `ERR word message`. After `ERR maybe_saved`, or no reply, send the `ADD` or `COMMIT` again, and if the name is taken, use `SHOW` to see whether the lemma is yours. `WITHDRAW` and `RESTORE` are safe to send again, and give `changed 0` if there's nothing to do.
+The commands above `GOAL` need no derivation, and leave the session alone. Goals and hypotheses are numbered from 1, and the first goal is the default. A reply is any lines of data, and then either `OK` or `ERR word message`. After `ERR maybe_saved`, or no reply, send the `ADD` or `COMMIT` again, and if the name is taken, use `SHOW` to see whether the lemma and its proof are yours. `WITHDRAW` and `RESTORE` are safe to send again, and give `changed 0` if there's nothing to do.
 
 A search lists `match name substitution` in order of name. A long list stops at `more name`, and the same request with `FROM name` continues it. A search that runs out of time stops the same way, even if it has no match yet, or gets `ERR timed_out` if it got nowhere. `undecided name` means that the substitution grew too large to tell whether that lemma fits.
 
@@ -82,6 +82,11 @@ Searches list only standing lemmas, and `APPLY` refuses any other, as in `ERR no
 A name stays taken in every state. But `COMMIT` may name a suspended lemma that has exactly the same statement, with the same variable names and order of premises. The new proof replaces the old, which brings back all that was suspended only through that lemma.
 
 Data from before `WITHDRAW` existed opens as it is. Once a lemma has been withdrawn, those earlier builds may refuse to open it.
+
+## Proving a lemma that was assumed
+`COMMIT` may also name a standing, assumed lemma that has exactly the same statement, even one that an earlier build saved. The lemma becomes `proved`, and in every `BASIS` the assumptions of its proof take its place. From then on it can be suspended and repaired like any other proved lemma. The name is still taken if the statement differs, or the lemma is withdrawn, or it's standing and already proved.
+
+The proof can't apply the lemma itself, or one that rests on it. Searches list those lemmas and `APPLY` takes them, since a derivation has no name yet, but `COMMIT pr` then gives `ERR name_taken this proof rests on pr itself`. `DEPENDENTS pr` shows which others to avoid.
 
 ## What's proved
 Searching:
@@ -100,8 +105,9 @@ Storing:
 - Only `ADD` and `COMMIT` store a lemma. `COMMIT` saves nothing while a goal is open, and `ADD` marks its lemma as assumed.
 - A committed conclusion follows from its premises, by instances of the lemmas that were applied, and those are the lemmas that it names. It's the session's own statement, with a different new variable for each unknown, and has at most 4,000 symbols.
 - `ADD`, `COMMIT`, `WITHDRAW` and `RESTORE` succeed only after the store has confirmed the change.
-- No request removes a lemma, changes its statement, or replaces its proof unless it's suspended. None stores a lemma without indexing it, or stores one that has an unknown.
-- The library refuses a lemma only for an unknown, a proof that uses one that isn't standing, or a name that's taken and that it can't repair.
+- No request removes a lemma, changes its statement, or makes a proved one assumed. A stored lemma gets a proof only while it's suspended, or standing and assumed. No request stores a lemma without indexing it, or stores one that has an unknown.
+- The library refuses a lemma only for an unknown, a proof that uses one that isn't standing, a proof that rests on the assumed lemma that it would prove, or a name that's taken by one that it can't repair or prove.
+- `COMMIT` changes no other lemma's statement or proof. When it proves an assumed lemma, it leaves every state and the search index as they were.
 
 Withdrawing:
 - After every change, each lemma is in the state that's defined above. So no standing lemma rests on a withdrawn one, and none is suspended without cause.
@@ -109,7 +115,7 @@ Withdrawing:
 - `WITHDRAW` and `RESTORE` act on just the lemma that they name, and count just the lemmas whose state changed. `ADD` and `COMMIT` withdraw and restore nothing.
 - A page of `BASIS` or `DEPENDENTS` has just the lemmas that it should, from its start to the next page's, in order and with their states.
 
-Those proofs start at a parsed request, and stop where its answer is turned into text. They're about calls that don't panic or run out of memory, and take the storage library on trust. They assume that an earlier build's proofs name only lemmas that were stored before them. That no lemma is removed, and only a suspended one's proof changes, is also checked on every save.
+Those proofs start at a parsed request, and stop where its answer is turned into text. They're about calls that don't panic or run out of memory, and take the storage library on trust. They assume that proofs from before `WITHDRAW` existed name only lemmas that were stored before them. That a stored lemma changes only by getting a proof, while it's suspended or a standing assumption, is also checked on every save.
 
 ## What's only tested
 - Reading requests and writing replies, the word that a refusal gives, the lemma that `not_standing` names, what `SHOW` and `GOALS` show, and that each connection has its own session. Random commands from two clients are compared with a plain model of the protocol, in src/model.tests.
@@ -119,7 +125,7 @@ Those proofs start at a parsed request, and stop where its answer is turned into
 - The limits on names, lines, savepoints and silence, and that requests within them are accepted.
 - That a step that's out of time is refused, and that a slow search ends its page.
 - That a confirmed lemma, withdrawal, restoration or new proof survives a crash, a power failure or a bad disk, along with the states that follow from it, and that one that's `not_saved` isn't there.
-- That an earlier build's data works, and that tracing, withdrawing and repairing are quick among 50,000 lemmas with proofs 10,000 deep, in test/withdraw.py.
+- That an earlier build's data works, and that tracing, withdrawing, repairing and proving an assumed lemma are quick among 50,000 lemmas with proofs 10,000 deep, in test/withdraw.py and test/prove_assumed.py.
 
 ## The code
 In src/, `terms`, `substitutions` and `unification` are the logic, and `syntax` is its text. `shapes` is the discrimination tree, `library` saves it with the lemmas, and `search` uses both. `dependencies` follows proofs, `standings` keeps the lemmas' states, and `tracing` lists them. `derivations`, `generalization` and `sessions` track a proof. `talk`, `protocol`, `commands` and `replies` serve a connection. The longer proofs are in src/proofs/.
