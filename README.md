@@ -91,31 +91,38 @@ The proof can't apply the lemma itself, or one that rests on it. Searches list t
 ## What's proved
 Searching:
 - Each substitution that a search or a step returns makes the conclusion and the goal identical. It binds no unknown to a term that contains it, even indirectly.
-- Unification ends. Unless it gives up for size, it finds a substitution whenever there is one, and finds the most general.
+- Unification ends. Unless it gives up as too large, it finds a substitution whenever there is one, and finds the most general.
 - If any substitution makes a standing lemma fit the goal, the page of the search that covers its name lists it, as a match or as undecided. It lists none that isn't standing. The lemma's unknowns are kept apart from the goal's, so a clash of names can't hide it.
-- A page is in order of name, and the next starts at a later name in the index. A search that has tried a lemma beyond its starting name isn't refused.
+- A page is in order of name, and `more` gives a name from the index that's later than the page's start. Once a search has tried a lemma past its start, it gives a page, even if time runs out.
 
 Deriving:
 - A step puts the lemma's premises in the goal's place, and fills in unknowns everywhere. It fills in no more than it has to, and the lemma's unknowns are kept apart from those in the statement and the open goals.
-- A derivation takes any lemma or hypothesis that unifies with the goal, unless it gives up for size. That `APPLY` and `USE` then accept the step is only tested.
-- When `FIND`, `SEARCH`, `APPLY`, `USE` or `BACK` succeeds, it has acted on the goal, lemma, hypothesis or savepoint that the parsed request names.
+- Any standing lemma or hypothesis that fits the goal gives a step, unless that's refused as too large.
+- When `FIND`, `SEARCH`, `APPLY`, `USE` or `BACK` succeeds, it has acted on the goal, lemma, hypothesis or savepoint that the request names.
 - Going back restores that savepoint exactly, and a step never changes an earlier one. A request that's refused leaves the session as it was.
 
 Storing:
 - Only `ADD` and `COMMIT` store a lemma. `COMMIT` saves nothing while a goal is open, and `ADD` marks its lemma as assumed.
-- A committed conclusion follows from its premises, by instances of the lemmas that were applied, and those are the lemmas that it names. It's the session's own statement, with a different new variable for each unknown, and has at most 4,000 symbols.
+- A committed conclusion follows from its premises, by the lemmas that were applied, and its proof names just those lemmas.
+- `COMMIT` stores the session's own statement, with a different new variable for each unknown. It has at most 4,000 symbols.
 - `ADD`, `COMMIT`, `WITHDRAW` and `RESTORE` succeed only after the store has confirmed the change.
-- No request removes a lemma, changes its statement, or makes a proved one assumed. A stored lemma gets a proof only while it's suspended, or standing and assumed. No request stores a lemma without indexing it, or stores one that has an unknown.
-- The library refuses a lemma only for an unknown, a proof that uses one that isn't standing, a proof that rests on the assumed lemma that it would prove, or a name that's taken by one that it can't repair or prove.
+- No request removes a lemma, changes its statement, or makes a proved one assumed. A stored lemma gets a proof only while it's suspended, or standing and assumed. Both rules are also checked on every save.
+- Every stored lemma is in the search index, and has no unknowns.
+- The library's rules refuse a lemma only if it has an unknown, if its proof applies a lemma that isn't standing or rests on the lemma itself, or if its name is taken and it isn't a repair or a first proof.
 - `COMMIT` changes no other lemma's statement or proof. When it proves an assumed lemma, it leaves every state and the search index as they were.
 
 Withdrawing:
 - After every change, each lemma is in the state that's defined above. So no standing lemma rests on a withdrawn one, and none is suspended without cause.
-- No lemma rests on itself, and `APPLY` and `COMMIT` succeed only with standing lemmas.
-- `WITHDRAW` and `RESTORE` act on just the lemma that they name, and count just the lemmas whose state changed. `ADD` and `COMMIT` withdraw and restore nothing.
-- A page of `BASIS` or `DEPENDENTS` has just the lemmas that it should, from its start to the next page's, in order and with their states.
+- No lemma rests on itself.
+- `APPLY` takes only a standing lemma, and `COMMIT` succeeds only if all the lemmas that were applied are still standing.
+- `WITHDRAW` and `RESTORE` withdraw or restore only the lemma that they name, though that may suspend others or bring them back. They count just the lemmas whose state changed. `ADD` and `COMMIT` withdraw and restore nothing.
+- A page of `BASIS` lists the lemma's assumptions, and a page of `DEPENDENTS` lists what rests on it. Each has all of them from its start to the next page's and no others, in order and with their states.
 
-Those proofs start at a parsed request, and stop where its answer is turned into text. They're about calls that don't panic or run out of memory, and take the storage library on trust. They assume that proofs from before `WITHDRAW` existed name only lemmas that were stored before them. That a stored lemma changes only by getting a proof, while it's suspended or a standing assumption, is also checked on every save.
+What those proofs leave out:
+- They start once a request has been read, and stop before its answer is written as text.
+- That the server accepts a step or a change that meets these rules is only tested. A step can still run out of time or savepoints, and any change, even a withdrawal, can fail when the disk or the memory is full.
+- They're about requests that don't panic or run out of memory.
+- They trust the storage library to give back what was saved, so what survives a restart is only tested. In data from before `WITHDRAW` existed, they assume that each proof names only lemmas that were stored before it.
 
 ## What's only tested
 - Reading requests and writing replies, the word that a refusal gives, the lemma that `not_standing` names, what `SHOW` and `GOALS` show, and that each connection has its own session. Random commands from two clients are compared with a plain model of the protocol, in src/model.tests.
@@ -124,7 +131,7 @@ Those proofs start at a parsed request, and stop where its answer is turned into
 - That paging lists each lemma once, that the pages of `BASIS` and `DEPENDENTS` come to an end, that a page with no match says `more` only when time ran out, and that the names after `proved` come once each, in order of use.
 - The limits on names, lines, savepoints and silence, and that requests within them are accepted.
 - That a step that's out of time is refused, and that a slow search ends its page.
-- That a confirmed lemma, withdrawal, restoration or new proof survives a crash, a power failure or a bad disk, along with the states that follow from it, and that one that's `not_saved` isn't there.
+- That a confirmed lemma, withdrawal, restoration or new proof survives a crash, a power failure or a failed write to the disk, along with the states that follow from it, and that one that's `not_saved` isn't there. If a data file is later damaged or cut short, you need a backup.
 - That an earlier build's data works, and that tracing, withdrawing, repairing and proving an assumed lemma are quick among 50,000 lemmas with proofs 10,000 deep, in test/withdraw.py and test/prove_assumed.py.
 
 ## The code
