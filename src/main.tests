@@ -264,7 +264,7 @@ test "USE closes the goal that it's given, with the hypothesis that it's given" 
   })
 }
 
-test "a request that's refused leaves the session as it was" {
+test "a request that's refused leaves the session as it was, unless it's a GOAL" {
   with_server(() => {
     add_order_lemmas()
     stated = send("ann", "GOAL p => le(A, B)")
@@ -280,12 +280,31 @@ test "a request that's refused leaves the session as it was" {
       ("BACK -1", "syntax"),
       ("BACK 9223372036854775807", "no_savepoint"),
       ("BACK 9223372036854775808", "syntax"),
-      ("GOAL p(", "syntax"),
+      ("GOALS p", "syntax"),
     ]
     for (request, word) in refusals {
       expect refusal("ann", request) == word
       expect send("ann", "GOALS") == stated
     }
+  })
+}
+
+test "a GOAL that's refused ends its own connection's derivation, and no other's" {
+  with_server(() => {
+    send_all("bob", ["GOAL q(b)"])
+    send_all("ann", ["ADD pa p(a)", "GOAL p(a)", "APPLY pa"])
+    for request in ["APPLY", "GOALS x", "FIND p("] {
+      expect refusal("ann", request) == "syntax"
+      expect send("ann", "GOALS") == "savepoint 1 p(a)\nOK"
+    }
+
+    expect refusal("ann", "goal q(b) x") == "syntax"
+    for request in ["GOALS", "BACK 0"] { expect refusal("ann", request) == "no_session" }
+
+    send_all("ann", ["GOAL p(a)"])
+    expect send("ann", "GOAL") == "ERR syntax column 5: expected a name"
+    expect refusal("ann", "SEARCH") == "no_session"
+    expect send("bob", "GOALS") == "savepoint 0 q(b)\ngoal 1 q(b)\nOK"
   })
 }
 
@@ -344,6 +363,21 @@ test "a derivation with open goals doesn't commit, even if it was finished befor
 
     expect refusal("bob", "COMMIT le_step") == "no_session"
     expect refusal("ann", "SHOW le_step") == "no_lemma"
+  })
+}
+
+test "a batch whose GOAL is mistyped doesn't commit the theorem before it" {
+  with_server(() => {
+    first_proof = "ADD pa p(a)\nADD qb q(b)\nGOAL p(a)\nAPPLY pa\nCOMMIT t1"
+    reply = send("ann", "{first_proof}\nGOAL q(b\nAPPLY qb\nCOMMIT t2")
+    expect reply.lines().last_items(3) is [stated, applied, committed]
+      and stated.starts_with("ERR syntax ")
+      and applied.starts_with("ERR no_session ")
+      and committed.starts_with("ERR no_session ")
+    expect refusal("ann", "SHOW t2") == "no_lemma"
+
+    send_all("ann", ["GOAL q(b)", "APPLY qb"])
+    expect send("ann", "COMMIT t2") == "lemma t2 q(b)\nproved qb\nOK"
   })
 }
 
