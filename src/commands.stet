@@ -21,7 +21,25 @@ spec fn is_from_store(saved: Library) -> Bool {
 }
 
 // Returns the reply, without its last newline.
-pub fn run(edit session: Session?, request: Request) -> Text {
+pub fn run_line(edit session: Session?, line: Str) -> Text {
+  // After any GOAL, the only derivation that's left to commit is the one that it states.
+  claim if protocol.is_goal(line) {
+    if fails {
+      session is none
+    } else {
+      any protocol.parse(parsed) returned request {
+        parsed == line and request is :goal(statement) and session == Session(statement)
+      }
+    }
+  }
+
+  // Any other line that's refused leaves the session as it was.
+  claim if fails and not protocol.is_goal(line) { identical(session, old session) }
+
+  run(edit session, protocol.parse(line))
+}
+
+fn run(edit session: Session?, request: Request) -> Text {
   // A request that's refused, or that's only about the library, leaves the session as it was.
   claim if fails or not (request is :goal(_) | :in_session(_)) { identical(session, old session) }
 

@@ -22,6 +22,7 @@ pub type Command =
   | dependents(name: Text, from: Text?)
   | withdraw(name: Text)
   | restore(name: Text)
+  | mistyped(keyword: Text, rest: Text)
 
 pub data Refused { word: Text }
 
@@ -59,6 +60,7 @@ pub fn Command.line(self) -> Text {
     :dependents(name, from) => "DEPENDENTS {name}{from_text(from)}"
     :withdraw(name) => "WITHDRAW {name}"
     :restore(name) => "RESTORE {name}"
+    :mistyped(keyword, rest) => keyword + rest
   }
 }
 
@@ -122,7 +124,7 @@ fn line_with(start: Str, bindings: Bindings) -> Text {
 
 data Savepoint { rule: Rule, goals: List<Written>, applied: List<Text> }
 
-// One client's savepoints, of which there are none before its first GOAL.
+// One client's savepoints, of which there are none unless its last GOAL succeeded.
 pub type Attempt { savepoints: List<Savepoint> = [] }
 
 pub fn Attempt.new() -> Attempt { Attempt {} }
@@ -307,5 +309,9 @@ pub fn Model.reply(edit self, edit attempt: Attempt, command: Command) -> Text {
     }
     :withdraw(name) => @set_withdrawn(name, true)
     :restore(name) => @set_withdrawn(name, false)
+    :mistyped(keyword, _) => {
+      if keyword.trim().upper_ascii() == "GOAL" { attempt.savepoints = [] }
+      fail refused("syntax")
+    }
   }
 }

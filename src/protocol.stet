@@ -26,7 +26,15 @@ pub type SessionRequest =
 
 pub data UnknownCommand {}
 
+// Whether the line's command is GOAL, whatever follows it.
+pub fn is_goal(line: Str) -> Bool {
+  var input = scan.new(line)
+  read_keyword(edit input) == "GOAL"
+}
+
 pub fn parse(line: Str) -> Request {
+  claim if succeeds { (result is :goal(_)) == is_goal(line) }
+
   var input = scan.new(line)
   request = read_request(edit input)
   input.expect_end()

@@ -5,6 +5,12 @@ import ./model { Attempt, Command, Rule, Written }
 const lemma_leaves: List<Text> = ["X", "X", "Y", "Y", "V1", "0"]
 const goal_leaves: List<Text> = ["?x", "?y", "?X.1", "?Y.1", "?Y.2", "X", "V1", "0"]
 const lemma_names: List<Text> = ["a", "b", "c", "d", "e", "f", "B", "a.1"]
+const typos: List<Text> = ["(", " f(0", " a b c", "\ta =>", " a, b", " ?", " é"]
+
+const keywords: List<Text> = [
+  "ADD", "SHOW", "FIND", "BASIS", "DEPENDENTS", "WITHDRAW", "RESTORE", "GOAL", "GOALS", "SEARCH",
+  "APPLY", "USE", "BACK", "COMMIT",
+]
 
 fn pick(edit rng: Rng, names: [Text]) -> Text { names[rng.below(names.size)] }
 
@@ -37,8 +43,18 @@ pub fn addition(edit rng: Rng) -> Command {
   :add(pick(edit rng, lemma_names), rule(edit rng, lemma_leaves))
 }
 
+// Any command's keyword, though most often GOAL, and then something that can't be read.
+fn mistyped(edit rng: Rng) -> Command {
+  if rng.chance(0.5) {
+    return :mistyped(pick(edit rng, keywords), pick(edit rng, typos))
+  }
+
+  :mistyped(pick(edit rng, ["GOAL", "goal", " \tGoal"]), pick(edit rng, typos + ["", " "]))
+}
+
 // Any command at all, though a finished attempt is mostly committed or replaced.
 pub fn next(edit rng: Rng, attempt: Attempt) -> Command {
+  if rng.chance(0.04) { return mistyped(edit rng) }
   match rng.below(if attempt.is_finished() and rng.chance(0.8) { 4 } else { 26 }) {
     0..=1 => :commit(pick(edit rng, lemma_names))
     2..=4 => :goal(rule(edit rng, goal_leaves))

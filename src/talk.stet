@@ -27,7 +27,7 @@ pub fn handle_connection(edit connection: listener.Connection) {
     line = connection.read_line(max_line_bytes).utf8_lossy()
     if line.is_blank() { continue }
 
-    reply = commands.run(edit session, protocol.parse(line)) catch e {
+    reply = commands.run_line(edit session, line) catch e {
       match e {
         // The client may be speaking another protocol, so its later lines mustn't run as commands.
         UnknownCommand(_) => return connection.send("ERR unknown there's no such command\n")
