@@ -15,6 +15,7 @@
 9. No lemma ever rests on itself.
 10. Once a lemma is confirmed as proved, it never goes back to being assumed, even after a crash.
 11. Proving a lemma changes no statement, and no other lemma's proof.
+12. `COMMIT` stores only a derivation that began with the last `GOAL` that I sent.
 
 ## Other rules
 The owner has decided these:

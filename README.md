@@ -57,7 +57,7 @@ A statement is `conclusion`, or `premise, premise => conclusion`. Names are made
 | `DEPENDENTS name [FROM name]` | Lists the lemmas that rest on it, as `dependent name state`. |
 | `WITHDRAW name` | Withdraws a lemma. It replies `changed N`, where N counts the lemmas whose state changed. |
 | `RESTORE name` | Undoes that, and replies the same way. |
-| `GOAL statement` | Starts a derivation, in place of any earlier one. The premises are its hypotheses. |
+| `GOAL statement` | Starts a derivation, whose hypotheses are the premises. It ends any earlier one, even if it's refused, and the commands below then give `ERR no_session` until a `GOAL` succeeds. |
 | `GOALS` | Shows the savepoint's number, the statement and the open goals. |
 | `SEARCH [goal] [FROM name]` | Does a `FIND` for an open goal. |
 | `APPLY name [goal]` | Replaces a goal with the lemma's premises, and makes a savepoint. |
@@ -99,7 +99,8 @@ Deriving:
 - A step puts the lemma's premises in the goal's place, and fills in unknowns everywhere. It fills in no more than it has to, and the lemma's unknowns are kept apart from those in the statement and the open goals.
 - Any standing lemma or hypothesis that fits the goal gives a step, unless that's refused as too large.
 - When `FIND`, `SEARCH`, `APPLY`, `USE` or `BACK` succeeds, it has acted on the goal, lemma, hypothesis or savepoint that the request names.
-- Going back restores that savepoint exactly, and a step never changes an earlier one. A request that's refused leaves the session as it was.
+- Going back restores that savepoint exactly, and a step never changes an earlier one. A request that's refused leaves the session as it was, unless it's a `GOAL`.
+- A line whose command is `GOAL` leaves a new derivation of its statement, or none at all if it's refused.
 
 Storing:
 - Only `ADD` and `COMMIT` store a lemma. `COMMIT` saves nothing while a goal is open, and `ADD` marks its lemma as assumed.
@@ -119,7 +120,7 @@ Withdrawing:
 - A page of `BASIS` lists the lemma's assumptions, and a page of `DEPENDENTS` lists what rests on it. Each has all of them from its start to the next page's and no others, in order and with their states.
 
 What those proofs leave out:
-- They start once a request has been read, and stop before its answer is written as text.
+- Apart from what a `GOAL` or a refused line does to the session, they start once a request has been read. They stop before its answer is written as text.
 - That the server accepts a step or a change that meets these rules is only tested. A step can still run out of time or savepoints, and any change, even a withdrawal, can fail when the disk or the memory is full.
 - They're about requests that don't panic or run out of memory.
 - They trust the storage library to give back what was saved, so what survives a restart is only tested. In data from before `WITHDRAW` existed, they assume that each proof names only lemmas that were stored before it.

@@ -36,11 +36,13 @@ pub fn run_line(edit session: Session?, line: Str) -> Text {
   // Any other line that's refused leaves the session as it was.
   claim if fails and not protocol.is_goal(line) { identical(session, old session) }
 
+  // A COMMIT may already be on its way, and mustn't store the earlier theorem if this is mistyped.
+  if protocol.is_goal(line) { session = none }
   run(edit session, protocol.parse(line))
 }
 
 fn run(edit session: Session?, request: Request) -> Text {
-  // A request that's refused, or that's only about the library, leaves the session as it was.
+  // A parsed request that's refused, or that's only about the library, leaves the session alone.
   claim if fails or not (request is :goal(_) | :in_session(_)) { identical(session, old session) }
 
   // ADD is confirmed only once the store has saved that statement under that name.
