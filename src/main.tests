@@ -132,10 +132,12 @@ test "when clients store lemmas of one name at once, the one who is told OK has 
   })
 }
 
+const no_room = "ERR not_saved the server has no room"
+
 test "a lemma that can't be saved isn't there for later requests" {
   with_server(() => {
     set_disk_fault(:full)
-    expect refusal("ann", "ADD a p") == "not_saved"
+    expect send("ann", "ADD a p") == no_room
     expect refusal("ann", "SHOW a") == "no_lemma"
 
     set_disk_fault(:ok)

@@ -15,9 +15,10 @@ PORT = int(os.environ["PORT"])
 
 
 @contextmanager
-def running_server(*options):
+def running_server(*options, memory=None):
     command = [os.environ["PROGRAM"], "--listen", f"127.0.0.1:{PORT}", *options]
-    server = subprocess.Popen(command, stdout=subprocess.PIPE)
+    settings = {**os.environ, "STET_MEMORY": memory} if memory else None
+    server = subprocess.Popen(command, stdout=subprocess.PIPE, env=settings)
     try:
         assert server.stdout.readline().startswith(b"listening on")
         yield server
@@ -31,12 +32,17 @@ class Client:
         self.socket = socket.create_connection(("127.0.0.1", PORT), timeout=60)
         self.replies = self.socket.makefile()
 
-    def ask(self, request, ending="OK"):
-        """Returns the reply's lines of data, after checking how it ends."""
+    def send(self, request):
+        """Returns the reply's lines of data, and its last line."""
         self.socket.sendall(f"{request}\n".encode())
         lines = []
         while (line := self.replies.readline())[:1].islower():
             lines.append(line.rstrip())
+        return lines, line
+
+    def ask(self, request, ending="OK"):
+        """Returns the reply's lines of data, after checking how it ends."""
+        lines, line = self.send(request)
         assert line.startswith(ending), f"{request[:80]} gave {line!r}"
         return lines
 
