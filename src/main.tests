@@ -1,5 +1,6 @@
 // These tests run the real main on a simulated network, disk and clock.
 import random
+import runtime
 import tasks
 import server/scenarios {
   checkpoint, close, power_loss, send_sigterm, set_disk_fault, start, wait, write_bytes,
@@ -543,6 +544,35 @@ test "a withdrawal or a restoration that fails to save is reported as an ADD is"
     set_disk_fault(if is_full { :full } else { :error })
     expect refusal("ann", each("WITHDRAW a", "RESTORE b"))
       == if is_full { "not_saved" } else { "maybe_saved" }
+  })
+}
+
+test "every change that a full disk refuses says that there's no room, and no other does" {
+  with_server(() => {
+    store_chain()
+    send_all("ann", ["WITHDRAW a", "GOAL p", "APPLY spare"])
+    is_full = each(true, false)
+    set_disk_fault(if is_full { :full } else { :error })
+    for request in ["ADD d p", "COMMIT d", "COMMIT b", "WITHDRAW spare", "RESTORE a"] {
+      expect (send("ann", request) == no_room) == is_full
+    }
+  })
+}
+
+// The simulated shortage is so deep that even the store's last reserve is gone.
+test "a change that there's no memory for says so, and changes nothing" {
+  with_server(() => {
+    store_two_proofs()
+    send_all("ann", ["ADD same p => p", "GOAL p => p", "USE 1"])
+    runtime.simulate_memory_shortage(true)
+    for request in ["ADD b p", "COMMIT b", "COMMIT same", "WITHDRAW pa"] {
+      expect send("ann", request) == no_room
+    }
+
+    expect refusal("ann", "ADD pa p") == "name_taken"
+    expect states(["pa", "ra", "b"]) == ["standing", "standing", "missing"]
+    runtime.simulate_memory_shortage(false)
+    expect send("ann", "COMMIT same") == "lemma same p => p\nproved\nOK"
   })
 }
 

@@ -1,15 +1,22 @@
 #!/usr/bin/env python3
-"""Changes a library that has no room for another lemma."""
+"""Changes a library that has no room for another lemma.
+
+Clients connect once it's full, because the runtime gives an older connection more room to work in.
+"""
+import time
+from concurrent.futures import ThreadPoolExecutor
 from itertools import count
 
 from run import Client, running_server
+from withdraw import all_pages
 
 MEMORY = "200M"
 NO_ROOM = "ERR not_saved the server has no room\n"
 MANY_ARGUMENTS = ", ".join(f"a{i}" for i in range(3_000))
 
 
-def add_until_refused(client, lemmas):
+def add_until_refused(lemmas):
+    client = Client()
     for lemma in lemmas:
         _, ending = client.send(f"ADD {lemma}")
         if ending != "OK\n":
@@ -25,10 +32,11 @@ def withdraw_a_mistake():
         client = Client()
         for request in ["ADD pa p(a)", "GOAL p(a)", "APPLY pa", "COMMIT t1"]:
             client.ask(request)
-        refusal = add_until_refused(client, large_lemmas())
+        assert add_until_refused(large_lemmas()) == NO_ROOM
+
+        client = Client()
         assert client.ask("WITHDRAW pa") == ["changed 2"]
         assert client.ask("FIND p(a)") == []
-        assert refusal == NO_ROOM
 
     # The first server was killed, so all that this one knows comes from the disk.
     with running_server(memory=MEMORY):
@@ -38,5 +46,94 @@ def withdraw_a_mistake():
         assert client.ask("WITHDRAW pa") == ["changed 2"]
 
 
+def ask_side_by_side(batches):
+    def ask_all(batch):
+        client = Client()
+        for request in batch:
+            client.ask(request)
+
+    with ThreadPoolExecutor(25) as pool:
+        list(pool.map(ask_all, batches))
+
+
+def stack_layers(name_size):
+    """Each layer rests on the next, so withdrawing a layer's first lemma affects all before it."""
+    layers = [
+        [f"d{at}_{n}".ljust(name_size, "x") for n in range(size)]
+        for at, size in enumerate([1, 9, 90, 900] + [1_000] * 49)
+    ]
+    client = Client()
+    client.ask("ADD ground p")
+    below = "ground"
+    for first, *_ in reversed(layers):
+        for request in ["GOAL p", f"APPLY {below}", f"COMMIT {first}"]:
+            client.ask(request)
+        below = first
+
+    ask_side_by_side(
+        [["GOAL p", f"APPLY {first}", *(f"COMMIT {n}" for n in rest)] for first, *rest in layers]
+    )
+    return layers
+
+
+def try_change(client, request, lines):
+    """Returns whether the change was made. If not, the reply has to say that there's no room."""
+    reply = client.send(request)
+    assert reply in [(lines, "OK\n"), ([], NO_ROOM)], f"{request} gave {reply}"
+    return reply[1] == "OK\n"
+
+
+def withdraw_any_number(name_size, promised):
+    """A withdrawal is whole, or if it's larger than README.md promises, it may change nothing."""
+    options = ["--data", f"names{name_size}"]
+    with running_server(*options, memory=MEMORY):
+        layers = stack_layers(name_size)
+        add_until_refused(large_lemmas())
+
+        client = Client()
+        states = {name: "standing" for layer in layers for name in layer}
+        for depth in [0, 1, 2, 3, 5, 10, 17, 32, 52]:
+            name, *above = (name for layer in layers[depth::-1] for name in layer)
+            suspended = [other for other in above if states[other] == "standing"]
+            changed = [f"changed {1 + len(suspended)}"]
+            if len(above) < promised:
+                assert client.ask(f"WITHDRAW {name}") == changed
+                assert client.ask(f"RESTORE {name}") == changed
+                time.sleep(1.5)  # The store holds a change's memory for about a second.
+            elif try_change(client, f"WITHDRAW {name}", changed):
+                states |= {name: "withdrawn"} | dict.fromkeys(suspended, "suspended")
+
+    # The first server was killed, so all that this one knows comes from the disk.
+    with running_server(*options):
+        listed = [f"dependent {name} {states[name]}" for name in sorted(states)]
+        assert all_pages(Client(), "DEPENDENTS ground") == listed
+
+
+def use_up_the_room():
+    """Many withdrawals take all the room that ADD left, and a small one still works."""
+    with running_server("--data", "used_up", memory=MEMORY):
+        client = Client()
+        layers = stack_layers(100)
+        base, *users = (f"e{n}".ljust(100, "x") for n in range(14))
+        for request in [f"ADD {base} p", "ADD spare p", "GOAL p", f"APPLY {base}"]:
+            client.ask(request)
+        for name in users:
+            client.ask(f"COMMIT {name}")
+        add_until_refused(large_lemmas())
+
+        ask_side_by_side([[f"WITHDRAW {name}" for name in layer[1:]] for layer in layers[:25]])
+        client = Client()
+        assert client.ask(f"WITHDRAW {base}") == ["changed 14"]
+
+        # This looks at all 50,000 lemmas. If that takes too much memory, the session carries on.
+        for request in ["GOAL p", "APPLY spare"]:
+            client.ask(request)
+        try_change(client, "COMMIT ground", ["lemma ground p", "proved spare"])
+        assert client.ask("GOALS") == ["savepoint 1 p"]
+
+
 if __name__ == "__main__":
+    withdraw_any_number(name_size=10, promised=8_000)
+    withdraw_any_number(name_size=100, promised=3_000)
+    use_up_the_room()
     withdraw_a_mistake()
