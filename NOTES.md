@@ -16,6 +16,7 @@
 10. Once a lemma is confirmed as proved, it never goes back to being assumed, even after a crash.
 11. Proving a lemma changes no statement, and no other lemma's proof.
 12. `COMMIT` stores only a derivation that began with the last `GOAL` that I sent.
+13. A confirmed withdrawal is whole and lasts, and one that's `not_saved` changes nothing, however full the library is.
 
 ## Other rules
 The owner has decided these:

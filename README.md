@@ -88,6 +88,15 @@ Data from before `WITHDRAW` existed opens as it is. Once a lemma has been withdr
 
 The proof can't apply the lemma itself, or one that rests on it. Searches list those lemmas and `APPLY` takes them, since a derivation has no name yet, but `COMMIT pr` then gives `ERR name_taken this proof rests on pr itself`. `DEPENDENTS pr` shows which others to avoid.
 
+## When the server is full
+The library is kept in memory. The limit is the machine's, or `STET_MEMORY`, as in `STET_MEMORY=200M`. A change that's refused for lack of memory or disk gets `ERR not_saved the server has no room`. It changes nothing, and its session carries on. A full disk can refuse any change.
+
+Once the library takes 74% of the memory limit, `ADD` is refused, and so is any `COMMIT` but a repair. `WITHDRAW` and `RESTORE` still work, within these limits:
+- At 200 MB, about 10,000 lemmas may rest on the one that's named if their names have 10 characters, or 4,000 if they have 100. That grows with the memory limit, and holds for a repair too.
+- Withdrawn and suspended lemmas take up room themselves. From 75%, one withdrawal may suspend only 39 lemmas with names of 10 characters, or 13 with names of 100. That's so for a second after a very large change, and in a library that an earlier build filled. From 77%, even those are refused.
+
+A larger one is refused whole. To make room for it, start the server with more memory.
+
 ## What's proved
 Searching:
 - Each substitution that a search or a step returns makes the conclusion and the goal identical. It binds no unknown to a term that contains it, even indirectly.
@@ -133,7 +142,8 @@ What those proofs leave out:
 - The limits on names, lines, savepoints and silence, and that requests within them are accepted.
 - That a step that's out of time is refused, and that a slow search ends its page.
 - That a confirmed lemma, withdrawal, restoration or new proof survives a crash, a power failure or a failed write to the disk, along with the states that follow from it, and that one that's `not_saved` isn't there. If a data file is later damaged or cut short, you need a backup.
+- What a full server accepts and refuses, in test/full_library.py. The numbers above were measured, and it tries withdrawals of 8,000 and 3,000 lemmas.
 - That an earlier build's data works, and that tracing, withdrawing, repairing and proving an assumed lemma are quick among 50,000 lemmas with proofs 10,000 deep, in test/withdraw.py and test/prove_assumed.py.
 
 ## The code
-In src/, `terms`, `substitutions` and `unification` are the logic, and `syntax` is its text. `shapes` is the discrimination tree, `library` saves it with the lemmas, and `search` uses both. `dependencies` follows proofs, `standings` keeps the lemmas' states, and `tracing` lists them. `derivations`, `generalization` and `sessions` track a proof. `talk`, `protocol`, `commands` and `replies` serve a connection. The longer proofs are in src/proofs/.
+In src/, `terms`, `substitutions` and `unification` are the logic, and `syntax` is its text. `shapes` is the discrimination tree, `library` saves it with the lemmas, and `search` uses both. `dependencies` follows proofs, `standings` keeps the lemmas' states, and `tracing` lists them. `derivations`, `generalization` and `sessions` track a proof. `talk`, `protocol`, `commands` and `replies` serve a connection, and `saving` makes its changes. The longer proofs are in src/proofs/.

@@ -1,13 +1,13 @@
 // Carries out a request. A write gets its reply only once it's on disk.
 import cores
 import tasks
-import server/rules
 import server/saved_state
 import ./derivations { Derivation }
 import ./library { database, Lemma, Library }
 import ./protocol { Request, SessionRequest }
 import ./refusal { Refusal }
 import ./replies
+import ./saving { has_room_for_lemmas, memory_is_full, save }
 import ./search
 import ./sessions { Session }
 import ./terms { Generation, is_fresh, Term }
@@ -94,7 +94,12 @@ fn run(edit session: Session?, request: Request) -> Text {
 
   match request {
     :add(name, statement) => {
-      database.change(rules.no_caller(), (saved, _) => saved.assume(name, statement))
+      has_room = has_room_for_lemmas()
+      save((saved, _) => {
+        saved.assume(name, statement)
+        if not has_room { fail memory_is_full() }
+      })
+
       "OK"
     }
     :show(name) => {
@@ -106,9 +111,10 @@ fn run(edit session: Session?, request: Request) -> Text {
       saved = database.state()
       replies.listing(relation, take_turns(() => tracing.list(saved.value, relation, name, from)))
     }
-    :set_withdrawn(name, is_withdrawn) => replies.changed(
-      database.change(rules.no_caller(), (saved, _) => saved.set_withdrawn(name, is_withdrawn).size)
-    )
+    :set_withdrawn(name, is_withdrawn) => replies.changed(save((saved, tx) => {
+      tx.allow_when_full()
+      saved.set_withdrawn(name, is_withdrawn).size
+    }))
     :goal(statement) => {
       started = Session(statement)
       session = started
@@ -200,7 +206,12 @@ fn commit(session: Session, name: Text) -> Text {
 
   theorem = session.current().finish()
   lemmas_used = session.lemmas_used()
-  database.change(rules.no_caller(), (saved, _) => saved.commit(name, theorem, lemmas_used))
+  has_room = has_room_for_lemmas()
+  save((saved, _) => {
+    is_repair = saved.standings.state(name) == :suspended
+    saved.commit(name, theorem, lemmas_used)
+    if not has_room and not is_repair { fail memory_is_full() }
+  })
 
   // The reply isn't read from the store, where another connection may have withdrawn it already.
   replies.lemma(

@@ -2,6 +2,7 @@
 import error
 import net
 import scan
+import tasks
 import server/listener
 import ./commands
 import ./protocol { UnknownCommand }
@@ -35,7 +36,11 @@ pub fn handle_connection(edit connection: listener.Connection) {
         Refusal(reason) => "ERR {reason.name} {reason.message}"
         NotStanding(lemma) => "ERR not_standing {lemma.name} is {lemma.state.name}"
         CircularProof(lemma) => "ERR name_taken this proof rests on {lemma.name} itself"
-        error.Error(failure) => report_failed_save(failure)
+        error.Error(failure) => {
+          Log.line("can't save a lemma: {failure}")
+          failed_save(failure.had_no_effect(), failure.cause is :no_memory | :full)
+        }
+        tasks.StopReport(stop) => failed_save(not stop.had_side_effect, stop.reason is :memory)
       }
     }
 
@@ -44,10 +49,10 @@ pub fn handle_connection(edit connection: listener.Connection) {
   }
 }
 
-fn report_failed_save(failure: error.Error) -> Text {
-  Log.line("can't save a lemma: {failure}")
-  if failure.had_no_effect() { return "ERR not_saved the lemma couldn't be saved" }
-  "ERR maybe_saved the lemma may or may not have been saved"
+table failed_save(had_no_effect: Bool, lacked_room: Bool) -> Str {
+  true  | true  => "ERR not_saved the server has no room"
+  true  | false => "ERR not_saved the lemma couldn't be saved"
+  false | _     => "ERR maybe_saved the lemma may or may not have been saved"
 }
 
 pub fn send_goodbye(socket: net.Conn, reason: listener.EndReason) {
