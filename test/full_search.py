@@ -1,0 +1,40 @@
+#!/usr/bin/env python3
+"""Searches and derives in a library that has no room for another lemma."""
+from concurrent.futures import ThreadPoolExecutor
+from itertools import count
+
+from full_library import MANY_ARGUMENTS, MEMORY, NO_ROOM, add_until_refused
+from run import Client, running_server
+
+
+def fill_with_small_lemmas(clients=20):
+    def add_share(first):
+        return add_until_refused(
+            f"l{n} le(X, Y), le(Y, a{n}) => eq(f(a{n}, X), g(b{n}, X))"
+            for n in count(first, clients)
+        )
+
+    with ThreadPoolExecutor(clients) as pool:
+        assert set(pool.map(add_share, range(clients))) == {NO_ROOM}
+
+
+def search_for_one_match(client):
+    client.ask("GOAL eq(?a, g(b7, c))")
+    assert client.ask("SEARCH") == ["match l7 ?a = f(a7, c); ?X.1 = c"]
+    assert client.ask("GOALS") == ["savepoint 0 eq(?a, g(b7, c))", "goal 1 eq(?a, g(b7, c))"]
+
+
+def outgrow_the_memory(client):
+    """Each step keeps another copy of a large goal."""
+    client.ask(f"GOAL holds(big({MANY_ARGUMENTS}))")
+    while (ending := client.send("APPLY again")[1]) == "OK\n":
+        pass
+    assert ending == "ERR full the server has no room for this session\n", ending
+
+
+with running_server(memory=MEMORY):
+    Client().ask("ADD again holds(X) => holds(X)")
+    fill_with_small_lemmas()
+    search_for_one_match(Client())
+    outgrow_the_memory(Client())
+    search_for_one_match(Client())
