@@ -24,6 +24,26 @@ def search_for_one_match(client):
     assert client.ask("GOALS") == ["savepoint 0 eq(?a, g(b7, c))", "goal 1 eq(?a, g(b7, c))"]
 
 
+def search_every_way(client):
+    """No search needs memory for the whole library, however little the index can narrow it."""
+    for goal, names in {
+        "eq(f(a7, c), ?b)": ["l7"],
+        "eq(f(?a, ?x), g(b7, ?y))": ["l7"],
+        "eq(f(?a, b7), g(?b, ?b))": ["l7"],
+        "eq(f(?a, ?a), g(?b, a99999))": ["l99999"],
+        "eq(?a, ?a)": [],
+    }.items():
+        listed = [line.split()[:2] for line in client.ask(f"FIND {goal}")]
+        assert listed == [["match", name] for name in names], goal
+
+    client.ask("WITHDRAW l70")
+    later = sorted(f"l{n}" for n in range(100_000) if str(n) >= "7" and n != 70)
+    for goal in ["?x", "eq(?a, ?b)", "eq(f(?a, c), ?b)"]:
+        *matches, more = client.ask(f"FIND {goal} FROM l7")
+        assert [line.split()[1] for line in matches] == later[: len(matches)], goal
+        assert matches and more == f"more {later[len(matches)]}", goal
+
+
 def outgrow_the_memory(client):
     """Each step keeps another copy of a large goal."""
     client.ask(f"GOAL holds(big({MANY_ARGUMENTS}))")
@@ -35,6 +55,6 @@ def outgrow_the_memory(client):
 with running_server(memory=MEMORY):
     Client().ask("ADD again holds(X) => holds(X)")
     fill_with_small_lemmas()
-    search_for_one_match(Client())
+    search_every_way(Client())
     outgrow_the_memory(Client())
     search_for_one_match(Client())
