@@ -20,7 +20,7 @@
 
 ## Other rules
 The owner has decided these:
-- Callers are trusted, so there's no sign-in or quota, and anyone may store, withdraw or restore a lemma. One client can fill the library or the memory, and when memory runs short, large sessions are cut off with no reply.
+- Callers are trusted, so there's no sign-in or quota, and anyone may store, withdraw or restore a lemma. One client can fill the library or the memory, and a session that needs more than is left is ended.
 - `assumed` marks a lemma that has been given no derivation so far, and `proved` means that it follows from the lemmas that were applied. Neither says that it's true.
 - Terms are first-order, with no binders, types or equations. So `add(a, b)` doesn't fit `add(b, a)`.
 - The limit is 4,000 symbols. A lemma whose substitution is over it is listed as `undecided` and can't be applied, even if it fits.
@@ -46,5 +46,6 @@ Sessions and requests:
 - Symbols of one name with different numbers of arguments are different symbols.
 - Commands may be in either case, but case matters in names. Blank lines are ignored.
 - A line that's too long, or doesn't begin with a command, closes the connection. Other errors leave it open.
+- When memory is short and the index proposes over 5,000 lemmas, a search tries every lemma instead. So it may list one as `undecided` that the index would have ruled out.
 - Each page of a search sees the lemmas that were stored when that page was asked for.
 - The number after an unknown's dot is at most 4294967295. A lemma's unknowns get the one after the highest in use, or the first that's free if that would be too high.

@@ -65,7 +65,7 @@ A statement is `conclusion`, or `premise, premise => conclusion`. Names are made
 | `BACK [savepoint]` | Goes back one step, or to that savepoint. |
 | `COMMIT name` | Stores the statement, marked `proved`, if no goal is open and each lemma that was applied is standing. The name is new, or that of a lemma to repair or to prove, as below. |
 
-The commands above `GOAL` need no derivation, and leave the session alone. Goals and hypotheses are numbered from 1, and the first goal is the default. A reply is any lines of data, and then either `OK` or `ERR word message`. After `ERR maybe_saved`, or no reply, send the `ADD` or `COMMIT` again, and if the name is taken, use `SHOW` to see whether the lemma and its proof are yours. `WITHDRAW` and `RESTORE` are safe to send again, and give `changed 0` if there's nothing to do.
+The commands above `GOAL` need no derivation, and leave the session alone. Goals and hypotheses are numbered from 1, and the first goal is the default. A reply is any lines of data, and then either `OK` or `ERR word message`. After `ERR maybe_saved`, `ERR full` or no reply, send the `ADD` or `COMMIT` again, and if the name is taken, use `SHOW` to see whether the lemma and its proof are yours. `WITHDRAW` and `RESTORE` are safe to send again, and give `changed 0` if there's nothing to do.
 
 A search lists `match name substitution` in order of name. A long list stops at `more name`, and the same request with `FROM name` continues it. A search that runs out of time stops the same way, even if it has no match yet, or gets `ERR timed_out` if it got nowhere. `undecided name` means that the substitution grew too large to tell whether that lemma fits.
 
@@ -97,12 +97,14 @@ Once the library takes 74% of the memory limit, `ADD` is refused, and so is any 
 
 A larger one is refused whole. To make room for it, start the server with more memory.
 
+Searches work however full the library is, since they need memory for only a page. A session that needs more than is left, as for many large savepoints or to trace tens of thousands of lemmas, is ended. The server first tries to send it `ERR full the server has no room for this session`, which may follow part of a reply.
+
 ## What's proved
 Searching:
 - Each substitution that a search or a step returns makes the conclusion and the goal identical. It binds no unknown to a term that contains it, even indirectly.
 - Unification ends. Unless it gives up as too large, it finds a substitution whenever there is one, and finds the most general.
 - If any substitution makes a standing lemma fit the goal, the page of the search that covers its name lists it, as a match or as undecided. It lists none that isn't standing. The lemma's unknowns are kept apart from the goal's, so a clash of names can't hide it.
-- A page is in order of name, and `more` gives a name from the index that's later than the page's start. Once a search has tried a lemma past its start, it gives a page, even if time runs out.
+- A page is in order of name, and `more` gives a name from the library or its index that's later than the page's start. Once a search has tried a lemma past its start, it gives a page, even if time runs out.
 
 Deriving:
 - A step puts the lemma's premises in the goal's place, and fills in unknowns everywhere. It fills in no more than it has to, and the lemma's unknowns are kept apart from those in the statement and the open goals.
@@ -142,7 +144,7 @@ What those proofs leave out:
 - The limits on names, lines, savepoints and silence, and that requests within them are accepted.
 - That a step that's out of time is refused, and that a slow search ends its page.
 - That a confirmed lemma, withdrawal, restoration or new proof survives a crash, a power failure or a failed write to the disk, along with the states that follow from it, and that one that's `not_saved` isn't there. If a data file is later damaged or cut short, you need a backup.
-- What a full server accepts and refuses, in test/full_library.py. The numbers above were measured, and it tries withdrawals of 8,000 and 3,000 lemmas.
+- What a full server accepts and refuses, in test/full_library.py and test/full_search.py. The numbers above were measured, and the tests insist on withdrawals of 8,000 and 3,000 lemmas.
 - That an earlier build's data works, and that tracing, withdrawing, repairing and proving an assumed lemma are quick among 50,000 lemmas with proofs 10,000 deep, in test/withdraw.py and test/prove_assumed.py.
 
 ## The code

@@ -224,7 +224,7 @@ fn commit(session: Session, name: Text) -> Text {
 fn find(goal: Term, generation: Generation, from: Text) -> Text {
   proved require is_fresh(generation, goal)
   claim if succeeds {
-    any search.find(searched, sought, _, start, _) returned page {
+    any search.find(searched, sought, _, start, _, _) returned page {
       is_from_store(searched) and sought == goal and start == from and result == replies.page(page)
     }
   }
@@ -235,9 +235,10 @@ fn find(goal: Term, generation: Generation, from: Text) -> Text {
   }
 
   saved = database.state()
-  replies.page(
-    tasks.limit_waits(max_work_time, () => search.find(saved.value, goal, generation, from))
-  )
+  room = search.room_for_candidates(saved.value)
+  replies.page(tasks.limit_waits(max_work_time, () => {
+    search.find(saved.value, goal, generation, from, max_candidates: room)
+  }))
 }
 
 // Runs work that may be long, while the other sessions carry on.

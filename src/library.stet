@@ -79,20 +79,24 @@ pub proof fn new_library_is_valid() {
 
 pub fn Library.new() -> Library { Library {} }
 
-// The names, in order, of the standing lemmas whose conclusions may unify with the goal.
-pub fn Library.candidates(self, goal: Term) -> List<Text> {
-  claim result.is_sorted()
-  claim every name in result { @standings.state(name) == :standing }
+// The names, in order, of the standing lemmas whose conclusions may unify with the goal. It's none
+// if the index proposes more than `limit`.
+pub fn Library.candidates(self, goal: Term, limit: Size) -> List<Text>? {
+  claim if result is some(listed) {
+    listed.is_sorted() and every name in listed { @standings.state(name) == :standing }
+  }
+
   claim every name: Text {
-    if @is_indexed()
+    if result is some(listed)
+        and @is_indexed()
         and @lemmas.row(name) is some(lemma)
         and @is_standing(name)
         and has_shape(lemma.statement.conclusion, goal) {
-      result.has(name)
+      listed.has(name)
     }
   }
 
-  var names = @index.candidates(goal)
+  var names = try @index.candidates(goal, limit)
   if not @standings.all_stand() { names.retain(name => @standings.state(name) == :standing) }
   names.sort()
   names

@@ -156,38 +156,57 @@ spec fn agrees(path: [Step], skips: Int, goal: [Step]) -> Bool {
   label == wanted and agrees(path[1..], 0, goal[1..])
 }
 
-pub fn Tree.candidates(self, goal: Term) -> List<Text> {
+// Returns none if there are more than `limit`.
+pub fn Tree.candidates(self, goal: Term, limit: Size) -> List<Text>? {
   // No conclusion with the goal's shape is missed.
   claim every name: Text {
     every conclusion: Term {
-      if @holds(name, conclusion) and has_shape(conclusion, goal) { result.has(name) }
+      if result is some(names) and @holds(name, conclusion) and has_shape(conclusion, goal) {
+        names.has(name)
+      }
     }
   } by {
     paths_agree(conclusion, goal, [], [])
   }
 
-  var path = List<Step>(), found = List<Text>()
+  var path = List<Step>(), found = Found { limit }
   add_steps(edit path, goal)
-  @collect(root, 0, path, edit found)
-  found
+  @collect(root, 0, path, edit found) catch TooMany(_) { return none }
+  found.names
 }
 
 // Unlike a List, this has no limit on its size.
 spec data AnyPath { steps: List<Step> }
 
-// An unknown in the goal matches any term, so the walk takes every branch until that term ends.
-fn Tree.collect(self, node: Node, skips: Int, goal: [Step], edit found: List<Text>) {
+data Found { names: List<Text> = [], limit: Size }
+
+data TooMany {}
+
+// An unknown in the goal matches any term, so the walk takes every branch until that term ends. A
+// node may have as many rows as the library has lemmas, so it reads them one at a time.
+fn Tree.collect(self, node: Node, skips: Int, goal: [Step], edit found: Found) {
   claim every name: Text {
-    if (old found).has(name) { found.has(name) }
+    if (old found).names.has(name) { found.names.has(name) }
   }
 
   claim every name: Text {
     every path: AnyPath {
-      if @is_on_path(node, path.steps, name) and agrees(path.steps, skips, goal) { found.has(name) }
+      if succeeds and @is_on_path(node, path.steps, name) and agrees(path.steps, skips, goal) {
+        found.names.has(name)
+      }
     }
   }
 
-  for (_, name) in @names.all().under(node).keys() { found.push(name) }
+  for row in @names.all().under(node) {
+    invariant every name: Text {
+      if @names.row((node, name)) is not none and _rest.rows_left().get((node, name)) is none {
+        found.names.has(name)
+      }
+    }
+
+    if found.names.size == found.limit { fail TooMany {} }
+    found.names.push(row.key().1)
+  }
 
   if skips > 0 {
     // allow(may-not-terminate): the tree is at most max_path_size deep.
@@ -206,23 +225,43 @@ fn Tree.collect(self, node: Node, skips: Int, goal: [Step], edit found: List<Tex
   }
 }
 
-fn Tree.collect_every_branch(self, node: Node, skips: Int, goal: [Step], edit found: List<Text>) {
+// The name is on this path below one of the node's children, and the rest of the path agrees.
+spec fn Tree.is_down_branch(
+  self,
+  node: Node,
+  skips: Int,
+  goal: [Step],
+  path: [Step],
+  name: Text,
+) -> Bool {
+  path.size > 0
+    and @children.row((node, path[0] else wildcard)) is some(child)
+    and @is_on_path(child, path[1..], name)
+    and agrees(path[1..], skips + (path[0] else wildcard).arity, goal)
+}
+
+fn Tree.collect_every_branch(self, node: Node, skips: Int, goal: [Step], edit found: Found) {
   claim every name: Text {
-    if (old found).has(name) { found.has(name) }
+    if (old found).names.has(name) { found.names.has(name) }
   }
 
   claim every name: Text {
     every path: AnyPath {
-      if path.steps.size > 0
-          and @children.row((node, path.steps[0] else wildcard)) is some(child)
-          and @is_on_path(child, path.steps[1..], name)
-          and agrees(path.steps[1..], skips + (path.steps[0] else wildcard).arity, goal) {
-        found.has(name)
-      }
+      if succeeds and @is_down_branch(node, skips, goal, path.steps, name) { found.names.has(name) }
     }
   }
 
-  for ((_, label), child) in @children.all().under(node).to_list() {
-    @collect(child, skips + label.arity, goal, edit found)
+  for row in @children.all().under(node) {
+    invariant every name: Text {
+      every path: AnyPath {
+        if @is_down_branch(node, skips, goal, path.steps, name) {
+          found.names.has(name)
+            or _rest.rows_left().get((node, path.steps[0] else wildcard)) is not none
+        }
+      }
+    }
+
+    (_, label) = row.key()
+    @collect(row.value(), skips + label.arity, goal, edit found)
   }
 }

@@ -4,7 +4,8 @@ import ./samples { Sketch }
 fn found(conclusions: [Text], goal: Str) -> List<Text> {
   var tree = Tree()
   for conclusion in conclusions { tree.add(conclusion, samples.term(conclusion)) }
-  candidates = tree.candidates(samples.term(goal))
+  candidates =
+    tree.candidates(samples.term(goal), conclusions.size) else panic("each is found once at most")
   conclusions.filter(conclusion => candidates.has(conclusion))
 }
 
@@ -32,11 +33,14 @@ test "conclusions that differ only after the path is cut off are both found" {
   expect found(conclusions, each("{start}b)", "?x")) == conclusions
 }
 
-test "an unknown finds each lemma exactly once" (conclusions: List<Sketch>) {
+test "an unknown finds each lemma exactly once, unless that's too many" (
+  conclusions: List<Sketch>,
+) {
   var tree = Tree()
   names = List.filled_by(conclusions.size, i => "{i}")
   for at, conclusion in conclusions { tree.add(names[at], conclusion.term()) }
-  expect tree.candidates(samples.term("?x")).sorted() == names.sorted()
+  expect tree.candidates(samples.term("?x"), names.size)?.sorted() == names.sorted()
+  expect names.is_empty() or tree.candidates(samples.term("?x"), names.size - 1) is none
 }
 
 // The tree is saved and never rebuilt, so a build that filed lemmas another way would miss the old

@@ -57,7 +57,9 @@ table failed_save(had_no_effect: Bool, lacked_room: Bool) -> Str {
 
 pub fn send_goodbye(socket: net.Conn, reason: listener.EndReason) {
   match reason {
-    :full => _ = Net.write(socket, "ERR full the server has no room for this session\n")
+    // A stop may come partway through a reply, but that reply then has no OK.
+    :full | :stopped(:memory) =>
+      _ = Net.write(socket, "ERR full the server has no room for this session\n")
     :too_long => _ = Net.write(socket, "ERR too_long a line has over {max_line_bytes} bytes\n")
     :draining | :idle | :stopped(_) | :closed | :aborted => {}
   }

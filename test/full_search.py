@@ -8,10 +8,11 @@ from run import Client, running_server
 
 
 def fill_with_small_lemmas(clients=20):
-    def add_share(first):
+    numbers = count()
+
+    def add_share(_):
         return add_until_refused(
-            f"l{n} le(X, Y), le(Y, a{n}) => eq(f(a{n}, X), g(b{n}, X))"
-            for n in count(first, clients)
+            f"l{n} le(X, Y), le(Y, a{n}) => eq(f(a{n}, X), g(b{n}, X))" for n in numbers
         )
 
     with ThreadPoolExecutor(clients) as pool:
