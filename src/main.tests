@@ -646,6 +646,31 @@ test "tracing covers lemmas in any state, and leaves the session alone, as withd
   })
 }
 
+test "SHOW names each withdrawn lemma that a suspended one rests on, even beneath another" {
+  with_server(() => {
+    send_all("ann", ["ADD pa p(a)", "GOAL p(a)", "APPLY pa", "COMMIT t1"])
+    send_all("ann", ["ADD qb q(b)", "GOAL q(b)", "APPLY qb", "COMMIT t2"])
+    send_all("ann", ["GOAL p(a)", "APPLY t1", "COMMIT t3", "ADD both p(a), q(b) => r"])
+    send_all("ann", ["GOAL r", "APPLY both", "APPLY t2 2", "APPLY t3", "COMMIT t4"])
+    t4 = "lemma t4 r\nproved both t2 t3\n"
+
+    expect send("ann", "WITHDRAW t2") == "changed 2\nOK"
+    expect send("ann", "SHOW t4") == "{t4}suspended\nbecause t2\nOK"
+    expect send("ann", "WITHDRAW t1") == "changed 2\nOK"
+    expect send("ann", "SHOW t4") == "{t4}suspended\nbecause t1 t2\nOK"
+    expect send("ann", "WITHDRAW pa") == "changed 1\nOK"
+    expect send("ann", "SHOW t4") == "{t4}suspended\nbecause pa t1 t2\nOK"
+    expect send("ann", "SHOW t1") == "lemma t1 p(a)\nproved pa\nwithdrawn\nOK"
+
+    expect send("ann", "RESTORE t1") == "changed 1\nOK"
+    expect send("ann", "SHOW t1") == "lemma t1 p(a)\nproved pa\nsuspended\nbecause pa\nOK"
+    send_all("ann", ["ADD pall p(X)", "GOAL p(a)", "APPLY pall", "COMMIT t3"])
+    expect send("ann", "SHOW t4") == "{t4}suspended\nbecause t2\nOK"
+    expect send("ann", "RESTORE t2") == "changed 2\nOK"
+    expect send("ann", "SHOW t4") == "{t4}OK"
+  })
+}
+
 // ## Repairing
 
 test "a new proof of a suspended lemma brings back what rests on it, and survives a power failure" {
