@@ -236,8 +236,14 @@ fn Model.show(self, name: Str) -> Text {
   origin =
     lemma.applied.map(names => "proved" + names.map(used => " {used}").join("")) else "assumed"
   state = @state(name)
-  "lemma {name} {lemma.rule.text()}\n{origin}\n"
-    + if state == "standing" { "OK" } else { "{state}\nOK" }
+  var reply = "lemma {name} {lemma.rule.text()}\n{origin}\n"
+  if state != "standing" { reply += "{state}\n" }
+  if state == "suspended" {
+    supports = @supports(name)
+    reply += "because {@withdrawn.filter(other => supports.has(other)).sorted().join(" ")}\n"
+  }
+
+  reply + "OK"
 }
 
 fn Model.scan(self, goal: Written, names_in_use: [Text], from: Text?) -> Text {

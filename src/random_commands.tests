@@ -77,7 +77,7 @@ pub fn upkeep(edit rng: Rng) -> List<Command> {
   fact = Written { name: "p" }
   match rng.below(16) {
     0 => [:add(name, Rule { premises: [], conclusion: fact })]
-    1..=2 => [:withdraw(name)]
+    1..=2 => [Command.withdraw(name)] + lemma_names.map(other => Command.show(other))
     3..=5 => [:restore(name)]
     6..=7 => [
       :show(name),
