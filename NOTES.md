@@ -17,6 +17,7 @@
 11. Proving a lemma changes no statement, and no other lemma's proof.
 12. `COMMIT` stores only a derivation that began with the last `GOAL` that I sent.
 13. A confirmed withdrawal is whole and lasts, and one that's `not_saved` changes nothing, however full the library is.
+14. `because` names all the withdrawn lemmas that a suspended one rests on, and no others.
 
 ## Other rules
 The owner has decided these:
@@ -31,7 +32,7 @@ Withdrawing and repairing:
 - `COMMIT` checks `open_goals`, then `not_standing`, then `name_taken`. It may replace the proof of a suspended lemma that has exactly its statement. The old proof isn't kept, so a later `RESTORE` doesn't bring it back.
 - A withdrawal, a restoration or a repair is one change, however many lemmas it affects, and other writes wait for it.
 - `APPLY` checks `no_session`, then `no_lemma`, then `not_standing`, and then the goal.
-- With 50,000 lemmas and proofs 10,000 deep, tracing, withdrawing, restoring and repairing each answer within a few seconds, and a narrow search is no slower for what's withdrawn.
+- With 50,000 lemmas and proofs 10,000 deep, showing, tracing, withdrawing, restoring and repairing each answer within a few seconds, and a narrow search is no slower for what's withdrawn.
 
 Proving a lemma that was assumed:
 - `COMMIT` may also name a standing, assumed lemma that has exactly its statement, unless the proof rests on that lemma. That's judged by the library as it is at the `COMMIT`, and not at each `APPLY`. So of two lemmas that are proved from each other, only the first to commit is taken.

@@ -51,7 +51,7 @@ A statement is `conclusion`, or `premise, premise => conclusion`. Names are made
 | Request | What it does |
 |-|-|
 | `ADD name statement` | Stores a lemma, marked `assumed`. It can't have unknowns. |
-| `SHOW name` | Shows a lemma, what it was proved from, and its state unless it's standing. |
+| `SHOW name` | Shows a lemma, what it was proved from, and its state unless it's standing. After `suspended` comes a line such as `because pa t1`, with every withdrawn lemma that it rests on, in order of name. |
 | `FIND term [FROM name]` | Lists the standing lemmas whose conclusions unify with the term. |
 | `BASIS name [FROM name]` | Lists the assumed lemmas that it rests on, as `basis name state`. An assumed lemma lists itself. |
 | `DEPENDENTS name [FROM name]` | Lists the lemmas that rest on it, as `dependent name state`. |
@@ -69,7 +69,7 @@ The commands above `GOAL` need no derivation, and leave the session alone. Goals
 
 A search lists `match name substitution` in order of name. A long list stops at `more name`, and the same request with `FROM name` continues it. A search that runs out of time stops the same way, even if it has no match yet, or gets `ERR timed_out` if it got nowhere. `undecided name` means that the substitution grew too large to tell whether that lemma fits.
 
-A name may have 100 characters, and a line 512 KiB. A statement, a substitution and the list of open goals may each have 4,000 symbols, and a session's savepoints 250,000 in all. A search, a step, `BASIS` or `DEPENDENTS` may take 30 seconds.
+A name may have 100 characters, and a line 512 KiB. A statement, a substitution and the list of open goals may each have 4,000 symbols, and a session's savepoints 250,000 in all. A search, a step, `SHOW`, `BASIS` or `DEPENDENTS` may take 30 seconds.
 
 ## Withdrawing and repairing
 A lemma **rests on** the lemmas that its proof names, and on all that those rest on. It's in one of three states:
@@ -97,7 +97,7 @@ Once the library takes 74% of the memory limit, `ADD` is refused, and so is any 
 
 A larger one is refused whole. To make room for it, start the server with more memory.
 
-Searches work however full the library is, since they need memory for only a page. A session that needs more than is left, as for many large savepoints or to trace tens of thousands of lemmas, is ended. The server first tries to send it `ERR full the server has no room for this session`, which may follow part of a reply.
+Searches work however full the library is, since they need memory for only a page. A session that needs more than is left, as for many large savepoints or to trace tens of thousands of lemmas with `SHOW`, `BASIS` or `DEPENDENTS`, is ended. The server first tries to send it `ERR full the server has no room for this session`, which may follow part of a reply.
 
 ## What's proved
 Searching:
@@ -129,6 +129,7 @@ Withdrawing:
 - `APPLY` takes only a standing lemma, and `COMMIT` succeeds only if all the lemmas that were applied are still standing.
 - `WITHDRAW` and `RESTORE` withdraw or restore only the lemma that they name, though that may suspend others or bring them back. They count just the lemmas whose state changed. `ADD` and `COMMIT` withdraw and restore nothing.
 - A page of `BASIS` lists the lemma's assumptions, and a page of `DEPENDENTS` lists what rests on it. Each has all of them from its start to the next page's and no others, in order and with their states.
+- `because` names every withdrawn lemma that the suspended one rests on and no other, once each and in order. It always names at least one.
 
 What those proofs leave out:
 - Apart from what a `GOAL` or a refused line does to the session, they start once a request has been read. They stop before its answer is written as text.
@@ -137,7 +138,7 @@ What those proofs leave out:
 - They trust the storage library to give back what was saved, so what survives a restart is only tested. In data from before `WITHDRAW` existed, they assume that each proof names only lemmas that were stored before it.
 
 ## What's only tested
-- Reading requests and writing replies, the word that a refusal gives, the lemma that `not_standing` names, what `SHOW` and `GOALS` show, and that each connection has its own session. Random commands from two clients are compared with a plain model of the protocol, in src/model.tests.
+- Reading requests and writing replies, the word that a refusal gives, the lemma that `not_standing` names, what `GOALS` shows, the rest of what `SHOW` does, and that each connection has its own session. Random commands from two clients are compared with a plain model of the protocol, in src/model.tests.
 - That a statement, which is saved as text, reads back the same, and that the index is laid out as earlier builds saved it.
 - That a lemma is undecided, or unification gives up, only past the size limit.
 - That paging lists each lemma once, that the pages of `BASIS` and `DEPENDENTS` come to an end, that a page with no match says `more` only when time ran out, and that the names after `proved` come once each, in order of use.

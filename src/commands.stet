@@ -73,6 +73,12 @@ fn run(edit session: Session?, request: Request) -> Text {
       and any Library.set_withdrawn returned changed { result == replies.changed(changed.size) }
   }
 
+  claim if succeeds and request is :show(name) {
+    any show(shown, asked) returned reply {
+      is_from_store(shown) and asked == name and reply == result
+    }
+  }
+
   claim if succeeds and request is :related(relation, name, from) {
     any tracing.list(traced, sought, asked, start, _) returned page {
       is_from_store(traced)
@@ -102,10 +108,7 @@ fn run(edit session: Session?, request: Request) -> Text {
 
       "OK"
     }
-    :show(name) => {
-      saved = database.state()
-      replies.lemma(name, saved.lemma(name), saved.standings.state(name))
-    }
+    :show(name) => show(database.state().value, name)
     :find(goal, from) => find(goal, goal.fresh_generation(), from)
     :related(relation, name, from) => {
       saved = database.state()
@@ -125,6 +128,21 @@ fn run(edit session: Session?, request: Request) -> Text {
       run_in_session(edit started, inner)
     }
   }
+}
+
+fn show(saved: Library, name: Text) -> Text {
+  claim if succeeds and saved.standings.state(name) == :suspended {
+    saved.lemmas.row(name) is some(stored) and any tracing.causes(traced, asked) returned found {
+      identical(traced, saved)
+        and asked == name
+        and result == replies.lemma(name, stored, :suspended, found)
+    }
+  }
+
+  lemma = saved.lemma(name)
+  state = saved.standings.state(name)
+  if state != :suspended { return replies.lemma(name, lemma, state) }
+  replies.lemma(name, lemma, state, take_turns(() => tracing.causes(saved, name)))
 }
 
 fn run_in_session(edit session: Session, request: SessionRequest) -> Text {

@@ -423,7 +423,8 @@ fn state(name: Str) -> Text {
   reply = send("observer", "SHOW {name}")
   match reply.lines() {
     [_, _, "OK"] => "standing"
-    [_, _, line, "OK"] => line
+    [_, _, "withdrawn", "OK"] => "withdrawn"
+    [_, _, "suspended", causes, "OK"] if causes.starts_with("because ") => "suspended"
     [refused] if refused.starts_with("ERR no_lemma ") => "missing"
     else => panic("SHOW gives a lemma, or says that there's none")
   }
@@ -436,7 +437,7 @@ test "a withdrawal suspends what rests on it, and the names stay taken" {
     expect send("ann", "WITHDRAW pa") == "changed 0\nOK"
     expect send("ann", "FIND q(a)") == "match pq ?X.1 = a\nOK"
     expect send("ann", "SHOW pa") == "lemma pa p(a)\nassumed\nwithdrawn\nOK"
-    expect send("ann", "SHOW qa") == "lemma qa q(a)\nproved pq pa\nsuspended\nOK"
+    expect send("ann", "SHOW qa") == "lemma qa q(a)\nproved pq pa\nsuspended\nbecause pa\nOK"
     for request in ["ADD pa p(b)", "ADD qa q(a)"] { expect refusal("ann", request) == "name_taken" }
     for request in ["WITHDRAW nope", "RESTORE nope"] {
       expect refusal("ann", request) == "no_lemma"
@@ -763,7 +764,7 @@ test "whatever fails, a new proof is saved with the states that follow from it, 
     if shown == repaired {
       expect state("c") == "standing" and not reply.starts_with("ERR not_saved")
     } else {
-      expect shown == "lemma b p\nproved a\nsuspended\nOK"
+      expect shown == "lemma b p\nproved a\nsuspended\nbecause a\nOK"
       expect state("c") == "suspended" and reply != repaired
     }
   })
@@ -860,7 +861,8 @@ test "a lemma that was assumed keeps its proof after a power failure, and can be
     power_loss()
     start([])
     expect send("bob", "WITHDRAW pq") == "changed 4\nOK"
-    expect send("bob", "SHOW pr") == "lemma pr p(X) => r(X)\nproved qr pq\nsuspended\nOK"
+    expect send("bob", "SHOW pr")
+      == "lemma pr p(X) => r(X)\nproved qr pq\nsuspended\nbecause pq\nOK"
     send_all("bob", ["ADD qall q(X)", "GOAL p(X) => r(X)", "APPLY qr", "APPLY qall"])
     expect send("bob", "COMMIT pr") == "lemma pr p(X) => r(X)\nproved qr qall\nOK"
     expect send("bob", "BASIS rb") == "basis qall standing\nbasis qr standing\nOK"

@@ -7,7 +7,7 @@ import ./substitutions { Substitution }
 import ./syntax { statement_text, substitution_text, term_text }
 import ./tracing { Listing, Relation }
 
-pub fn lemma(name: Str, found: Lemma, state: State) -> Text {
+pub fn lemma(name: Str, found: Lemma, state: State, causes: [Text] = []) -> Text {
   origin: Text = match found.origin {
     :assumed => "assumed"
     :proved([]) => "proved"
@@ -16,6 +16,7 @@ pub fn lemma(name: Str, found: Lemma, state: State) -> Text {
 
   var output = "lemma {name} {statement_text(found.statement)}\n{origin}\n"
   if state != :standing { output.add("{state.name}\n") }
+  if state == :suspended { output.add("because {causes.join(" ")}\n") }
   output + "OK"
 }
 

@@ -1,4 +1,4 @@
-// Lists the assumptions that a lemma rests on, or the lemmas that rest on it.
+// Lists the assumed or withdrawn lemmas that a lemma rests on, or the lemmas that rest on it.
 import ./dependencies { reaches, rests_on, with_dependents, with_supports }
 import ./library { Library }
 import ./refusal { Refusal }
@@ -72,4 +72,25 @@ fn related(saved: Library, relation: Relation, name: Text) -> Set<Text> {
       .filter(other => saved.lemmas.read(other, lemma => lemma.origin is :assumed) == true)
     :dependent => with_dependents(saved.lemmas, [name]).filter(other => other != name)
   }
+}
+
+// The withdrawn lemmas that a suspended one rests on, once each and in order.
+pub fn causes(saved: Library, name: Text) -> List<Text> {
+  spec is_suspended = saved.standings.state(name) == :suspended
+  claim if is_suspended {
+    every other: Text {
+      result.has(other)
+        == (saved.standings.is_withdrawn(other) and rests_on(saved.lemmas, name, other))
+    }
+  }
+
+  claim every at in 1..result.size { result[at - 1] < result[at] }
+
+  // No suspended lemma is left without a reason.
+  claim if is_suspended and saved.is_sound() { not result.is_empty() }
+
+  with_supports(saved.lemmas, name)
+    .filter(other => saved.standings.state(other) == :withdrawn)
+    .keys()
+    .sorted()
 }

@@ -41,7 +41,7 @@ def withdraw_a_mistake():
     # The first server was killed, so all that this one knows comes from the disk.
     with running_server(memory=MEMORY):
         client = Client()
-        assert client.ask("SHOW t1") == ["lemma t1 p(a)", "proved pa", "suspended"]
+        assert client.ask("SHOW t1") == ["lemma t1 p(a)", "proved pa", "suspended", "because pa"]
         assert client.ask("RESTORE pa") == ["changed 2"]
         assert client.ask("WITHDRAW pa") == ["changed 2"]
 

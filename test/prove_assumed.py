@@ -40,7 +40,7 @@ def use_large_library():
         client = Client()
         assert all_pages(client, "BASIS c9999") == ["basis c1 standing", "basis step standing"]
         assert ask_promptly(client, "WITHDRAW c1") == [f"changed {DEPTH}"]
-        assert client.ask("SHOW c0") == ["lemma c0 c(0)", "proved step c1", "suspended"]
+        assert client.ask("SHOW c0") == ["lemma c0 c(0)", "proved step c1", "suspended", "because c1"]
 
 
 use_earlier_data()

@@ -73,12 +73,18 @@ def use_large_library():
         assert all_pages(client, "BASIS c9999") == basis
         assert all_pages(client, "DEPENDENTS c0") == [f"dependent {c} suspended" for c in stacked]
         assert [line.split()[1] for line in all_pages(client, "FIND c(?n)")] == ["c1", "step"]
+        assert ask_promptly(client, "SHOW c9999")[2:] == ["suspended", "because c0"]
         assert ask_promptly(client, "RESTORE c0") == ["changed 9999"]
 
         for request in ["WITHDRAW c0", "GOAL c(2)", "APPLY step", "APPLY c1", "APPLY c1"]:
             client.ask(request)
         assert ask_promptly(client, "COMMIT c2") == ["lemma c2 c(2)", "proved step c1"]
         assert all_pages(client, "DEPENDENTS c1") == [f"dependent {c} standing" for c in stacked]
+
+        mistakes = [f"c{n}" for n in range(5, DEPTH, 500)]
+        for name in mistakes:
+            client.ask(f"WITHDRAW {name}")
+        assert ask_promptly(client, "SHOW c9999")[3] == f"because {' '.join(sorted(mistakes))}"
 
 
 if __name__ == "__main__":
