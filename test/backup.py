@@ -1,0 +1,55 @@
+#!/usr/bin/env python3
+"""Makes a backup and goes back to it, with the very commands that README.md gives."""
+import os
+import subprocess
+from contextlib import contextmanager
+from pathlib import Path
+
+from run import Client, running_server
+
+README = (Path(__file__).parents[1] / "README.md").read_text()
+
+
+def follow_readme(words):
+    """Runs the command that has these words, and returns whether it succeeded."""
+    commands = [line for line in README.splitlines() if line.startswith("    ") and words in line]
+    assert len(commands) == 1, f"README.md should have one command with {words!r}"
+    return subprocess.run(commands[0], shell=True).returncode == 0
+
+
+@contextmanager
+def session_then_stop():
+    with running_server() as server:
+        yield Client()
+        server.terminate()
+        assert server.wait(timeout=20) == 0
+
+
+def ask_all(client, requests):
+    for request in requests.split(" / "):
+        client.ask(request)
+
+
+def go_back_to_a_backup():
+    with session_then_stop() as client:
+        ask_all(client, "ADD pa p(a) / GOAL p(a) / APPLY pa / COMMIT t1")
+        ask_all(client, "ADD qb q(b) / GOAL q(b) / APPLY qb / COMMIT t2")
+        ask_all(client, "GOAL p(a) / APPLY t1 / COMMIT t3 / ADD both p(a), q(b) => r")
+        ask_all(client, "GOAL r / APPLY both / APPLY t2 2 / APPLY t3 / COMMIT t4")
+        ask_all(client, "WITHDRAW t2 / WITHDRAW t1 / WITHDRAW pa")
+    assert follow_readme("-czf")
+
+    with session_then_stop() as client:
+        ask_all(client, "RESTORE t1 / ADD pall p(X) / GOAL p(a) / APPLY pall / COMMIT t3")
+        assert client.ask("RESTORE t2") == ["changed 2"]
+    os.rename("data", "data.old")
+    assert follow_readme("-xzf")
+
+    with session_then_stop() as client:
+        assert client.ask("SHOW t4")[-1] == "because pa t1 t2"
+        client.ask("SHOW pall", ending="ERR no_lemma")
+    for path in ["data", "backup.tar.gz"]:
+        assert os.stat(path).st_mode & 0o077 == 0, "other users can reach the lemmas"
+
+
+go_back_to_a_backup()
