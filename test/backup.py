@@ -1,6 +1,7 @@
 #!/usr/bin/env python3
 """Makes a backup and goes back to it, with the very commands that README.md gives."""
 import os
+import shutil
 import subprocess
 from contextlib import contextmanager
 from pathlib import Path
@@ -52,4 +53,16 @@ def go_back_to_a_backup():
         assert os.stat(path).st_mode & 0o077 == 0, "other users can reach the lemmas"
 
 
+def refuse_a_broken_backup():
+    """Wherever a backup is cut short, it leaves no data for the server to open."""
+    backup = Path("backup.tar.gz")
+    whole = backup.read_bytes()
+    shutil.rmtree("data")
+    for at in [*range(0, len(whole), len(whole) // 8), len(whole) - 1]:
+        backup.write_bytes(whole[:at])
+        assert not follow_readme("-xzf") and not os.path.exists("data"), at
+        shutil.rmtree("restored")
+
+
 go_back_to_a_backup()
+refuse_a_broken_backup()
