@@ -99,6 +99,21 @@ A larger one is refused whole. To make room for it, start the server with more m
 
 Searches work however full the library is, since they need memory for only a page. A session that needs more than is left, as for many large savepoints or to trace tens of thousands of lemmas with `SHOW`, `BASIS` or `DEPENDENTS`, is ended. The server first tries to send it `ERR full the server has no room for this session`, which may follow part of a reply.
 
+## Backups
+**A broken copy of the data can open as if it were whole.** If the server was running when the copy was made, or had been killed, it takes a file that's cut short for a write that a crash interrupted. It then starts without the later changes, so lemmas are missing and withdrawn ones stand again.
+
+To make a backup, stop the server with `kill` (SIGTERM), and wait for it to exit. If it had crashed, start it and stop it first. Then archive the whole data folder, which is `data` here, and start the server again:
+
+    (umask 077 && tar -czf backup.part -C data .) && sync && mv backup.part backup.tar.gz
+
+Keep that file on another machine. Unlike a copy of the folder, it won't unpack without an error if it's been cut short.
+
+Going back to a backup loses every later change, including withdrawals. Stop the server, and rename its data folder, as in `mv data data.old`, so that no old file is mixed in. Then run:
+
+    test ! -e data && mkdir -m 700 restored && tar -xzf backup.tar.gz -C restored && sync && mv restored data
+
+If that succeeds, start the server. If it doesn't, delete `restored` and try another backup, since a server with no data folder starts with an empty library.
+
 ## What's proved
 Searching:
 - Each substitution that a search or a step returns makes the conclusion and the goal identical. It binds no unknown to a term that contains it, even indirectly.
@@ -144,7 +159,8 @@ What those proofs leave out:
 - That paging lists each lemma once, that the pages of `BASIS` and `DEPENDENTS` come to an end, that a page with no match says `more` only when time ran out, and that the names after `proved` come once each, in order of use.
 - The limits on names, lines, savepoints and silence, and that requests within them are accepted.
 - That a step that's out of time is refused, and that a slow search ends its page.
-- That a confirmed lemma, withdrawal, restoration or new proof survives a crash, a power failure or a failed write to the disk, along with the states that follow from it, and that one that's `not_saved` isn't there. If a data file is later damaged or cut short, you need a backup.
+- That a confirmed lemma, withdrawal, restoration or new proof survives a crash, a power failure or a failed write to the disk, along with the states that follow from it, and that one that's `not_saved` isn't there.
+- The commands for backups, in test/backup.py.
 - What a full server accepts and refuses, in test/full_library.py and test/full_search.py. The numbers above were measured, and the tests insist on withdrawals of 8,000 and 3,000 lemmas.
 - That an earlier build's data works, and that tracing, withdrawing, repairing and proving an assumed lemma are quick among 50,000 lemmas with proofs 10,000 deep, in test/withdraw.py and test/prove_assumed.py.
 
