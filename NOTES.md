@@ -1,8 +1,5 @@
 # Notes
 
-## Open questions
-- Should a circular proof have an error word of its own? The ticket lets `COMMIT` prove a standing, assumed lemma, and doesn't mention a proof that applies that very lemma, or one that rests on it. Storing that would break rule 9, so it's refused. The word is `name_taken`, which clients already got for it, and the message gives the cause.
-
 ## Rules that must always hold
 1. A substitution that I'm given makes the lemma's conclusion and my goal identical.
 2. No variable is ever bound to a term that contains it.
