@@ -162,7 +162,7 @@ What those proofs leave out:
 - That a confirmed lemma, withdrawal, restoration or new proof survives a crash, a power failure or a failed write to the disk, along with the states that follow from it, and that one that's `not_saved` isn't there.
 - The commands for backups, in test/backup.py.
 - What a full server accepts and refuses, in test/full_library.py and test/full_search.py. The numbers above were measured, and the tests insist on withdrawals of 8,000 and 3,000 lemmas.
-- That an earlier build's data works, and that tracing, withdrawing, repairing and proving an assumed lemma are quick among 50,000 lemmas with proofs 10,000 deep, in test/withdraw.py and test/prove_assumed.py.
+- That an earlier build's data works, and that showing, tracing, withdrawing, repairing and proving an assumed lemma are quick among 50,000 lemmas with proofs 10,000 deep, in test/withdraw.py and test/prove_assumed.py.
 
 ## The code
-In src/, `terms`, `substitutions` and `unification` are the logic, and `syntax` is its text. `shapes` is the discrimination tree, `library` saves it with the lemmas, and `search` uses both. `dependencies` follows proofs, `standings` keeps the lemmas' states, and `tracing` lists them. `derivations`, `generalization` and `sessions` track a proof. `talk`, `protocol`, `commands` and `replies` serve a connection, and `saving` makes its changes. The longer proofs are in src/proofs/.
+In src/, `terms`, `substitutions` and `unification` are the logic, and `syntax` is its text. `shapes` is the discrimination tree, `library` saves it with the lemmas, and `search` tries the `candidates` that they give. `dependencies` follows proofs, `standings` keeps the lemmas' states, and `tracing` lists them. `derivations`, `generalization` and `sessions` track a proof. `talk`, `protocol`, `commands` and `replies` serve a connection, and `saving` makes its changes. The longer proofs are in src/proofs/.

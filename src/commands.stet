@@ -2,6 +2,7 @@
 import cores
 import tasks
 import server/saved_state
+import ./candidates
 import ./derivations { Derivation }
 import ./library { database, Lemma, Library }
 import ./protocol { Request, SessionRequest }
@@ -253,7 +254,7 @@ fn find(goal: Term, generation: Generation, from: Text) -> Text {
   }
 
   saved = database.state()
-  room = search.room_for_candidates(saved.value)
+  room = candidates.room(saved.value)
   replies.page(tasks.limit_waits(max_work_time, () => {
     search.find(saved.value, goal, generation, from, max_candidates: room)
   }))

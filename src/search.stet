@@ -1,6 +1,6 @@
 // Finds the lemmas that fit a goal. The index proposes them, and unification decides.
 import cores
-import server/config
+import ./candidates { Candidates, is_ahead }
 import ./library { Library }
 import ./refusal { Refusal }
 import ./shapes { has_shape }
@@ -10,12 +10,6 @@ import ./unification { is_resolved, unify }
 
 // A page ends once its matches and the symbols in their substitutions add up to this.
 const usual_page_size = 5_000
-
-// A search can list this many candidates even when memory is full.
-const few_candidates = 5_000
-
-// What it takes to list, sort and copy the longest name.
-const bytes_per_candidate = 300
 
 // `bindings` is none if they grew too large to tell whether the lemma fits.
 pub data Match { name: Text, bindings: Substitution? }
@@ -35,12 +29,6 @@ pub spec fn fits(
     and unifies(bindings, opened(lemma.statement.conclusion, generation), goal)
 }
 
-// How many candidates a search has the memory to list.
-pub fn room_for_candidates(saved: Library) -> Size {
-  count = saved.lemmas.size()
-  if config.has_memory_for_growth(count * bytes_per_candidate) { count } else { few_candidates }
-}
-
 // Returns the matches whose names are `from` or later, in order. The lemmas' variables become
 // unknowns of `generation`. Other tasks run meanwhile, and the page ends at the caller's deadline.
 // If the index proposes more than `max_candidates`, it tries every lemma, which takes no list.
@@ -50,7 +38,7 @@ pub fn find(
   generation: Generation,
   from: Text,
   page_size: Size = usual_page_size,
-  max_candidates: Size = few_candidates,
+  max_candidates: Size = candidates.few,
 ) -> Page {
   // An unknown that a lemma shared with the goal could hide a match.
   proved require is_fresh(generation, goal)
@@ -96,7 +84,10 @@ pub fn find(
 
   // Paging comes to an end, because each page starts at a later candidate than the last.
   claim if succeeds and result.next is some(next) {
-    from < next and is_candidate(saved, saved.candidates(goal, max_candidates), next)
+    from < next
+      and any Candidates.new(searched, sought, _) returned proposed {
+        identical(searched, saved) and sought == goal and proposed.has(saved, next)
+      }
   }
 
   // It's refused only if it has got no further than its start.
@@ -104,10 +95,11 @@ pub fn find(
     every try_lemma(_, tried) returned _ { tried == from }
   }
 
+  to_try = cores.compute(() => Candidates(saved, goal, max_candidates)) else fail Refusal.timed_out
   var matches = List<Match>(), size = 0, last: Text? = none
-  listed = cores.compute(() => saved.candidates(goal, max_candidates)) else fail Refusal.timed_out
   loop {
     invariant every found in matches { from <= found.name and not is_ahead(found.name, from, last) }
+    invariant every at in 1..matches.size { matches[at - 1].name <= matches[at].name }
 
     // The prover can work this out, but takes a minute to.
     invariant every found in matches {
@@ -120,7 +112,7 @@ pub fn find(
     invariant every other: Text {
       every solution: Substitution {
         if from <= other
-            and is_candidate(saved, listed, other)
+            and to_try.has(saved, other)
             and fits(saved, other, goal, generation, solution) {
           is_ahead(other, from, last) or any found in matches { found.name == other }
         }
@@ -131,7 +123,7 @@ pub fn find(
       from <= tried and not is_ahead(tried, from, last)
     }
 
-    name = next_candidate(saved, listed, from, last) else return Page { matches, next: none }
+    name = to_try.next(saved, from, last) else return Page { matches, next: none }
     if name > from and size >= page_size { return Page { matches, next: name } }
     outcome = cores.compute(() => try_lemma(saved, name, goal, generation)) else {
       if name == from { fail Refusal.timed_out }
@@ -143,39 +135,6 @@ pub fn find(
     size += found.size()
     matches.push(found)
   }
-}
-
-// With no list, every standing lemma is a candidate.
-spec fn is_candidate(saved: Library, listed: List<Text>?, name: Text) -> Bool {
-  if listed is some(names) { names.has(name) } else { saved.is_standing(name) }
-}
-
-// Whether a search that began at `from`, and has got as far as `last`, has yet to reach this name.
-fn is_ahead(name: Text, from: Text, last: Text?) -> Bool {
-  from <= name and if last is some(reached) { reached < name } else { true }
-}
-
-fn next_candidate(saved: Library, listed: List<Text>?, from: Text, last: Text?) -> Text? {
-  proved require if listed is some(names) { names.is_sorted() }
-  claim if result is some(next) {
-    is_candidate(saved, listed, next) and is_ahead(next, from, last)
-  }
-
-  claim every name: Text {
-    if is_candidate(saved, listed, name) and is_ahead(name, from, last) {
-      result is some(next) and next <= name
-    }
-  }
-
-  if listed is some(names) {
-    return names.get(names.partition_point(name => not is_ahead(name, from, last)))
-  }
-
-  for row in saved.lemmas.all().from(from).after(last) {
-    if saved.standings.state(row.key()) == :standing { return row.key() }
-  }
-
-  none
 }
 
 fn try_lemma(saved: Library, name: Text, goal: Term, generation: Generation) -> Match? {
