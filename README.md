@@ -97,7 +97,7 @@ Once the library takes 74% of the memory limit, `ADD` is refused, and so is any 
 
 A larger one is refused whole. To make room for it, start the server with more memory.
 
-Searches work however full the library is, since they need memory for only a page. A session that needs more than is left, as for many large savepoints or to trace tens of thousands of lemmas with `SHOW`, `BASIS` or `DEPENDENTS`, is ended. The server first tries to send it `ERR full the server has no room for this session`, which may follow part of a reply.
+Searches go on working, since one needs memory for only its page and a few thousand names. A session that needs more than is left, as for many large savepoints or to trace tens of thousands of lemmas with `SHOW`, `BASIS` or `DEPENDENTS`, is ended. The server first tries to send it `ERR full the server has no room for this session`, which may follow part of a reply.
 
 ## Backups
 **A broken copy of the data can open as if it were whole.** If the server was running when the copy was made, or had been killed, it takes a file that's cut short for a write that a crash interrupted. It then starts without the later changes, so lemmas are missing and withdrawn ones stand again.
