@@ -6,7 +6,7 @@ import subprocess
 from contextlib import contextmanager
 from pathlib import Path
 
-from run import Client, running_server
+from helpers.server import Client, running_server
 
 README = (Path(__file__).parents[1] / "README.md").read_text()
 
@@ -26,22 +26,17 @@ def session_then_stop():
         assert server.wait(timeout=20) == 0
 
 
-def ask_all(client, requests):
-    for request in requests.split(" / "):
-        client.ask(request)
-
-
 def go_back_to_a_backup():
     with session_then_stop() as client:
-        ask_all(client, "ADD pa p(a) / GOAL p(a) / APPLY pa / COMMIT t1")
-        ask_all(client, "ADD qb q(b) / GOAL q(b) / APPLY qb / COMMIT t2")
-        ask_all(client, "GOAL p(a) / APPLY t1 / COMMIT t3 / ADD both p(a), q(b) => r")
-        ask_all(client, "GOAL r / APPLY both / APPLY t2 2 / APPLY t3 / COMMIT t4")
-        ask_all(client, "WITHDRAW t2 / WITHDRAW t1 / WITHDRAW pa")
+        client.ask_all(["ADD pa p(a)", "GOAL p(a)", "APPLY pa", "COMMIT t1"])
+        client.ask_all(["ADD qb q(b)", "GOAL q(b)", "APPLY qb", "COMMIT t2"])
+        client.ask_all(["GOAL p(a)", "APPLY t1", "COMMIT t3", "ADD both p(a), q(b) => r"])
+        client.ask_all(["GOAL r", "APPLY both", "APPLY t2 2", "APPLY t3", "COMMIT t4"])
+        client.ask_all(["WITHDRAW t2", "WITHDRAW t1", "WITHDRAW pa"])
     assert follow_readme("-czf")
 
     with session_then_stop() as client:
-        ask_all(client, "RESTORE t1 / ADD pall p(X) / GOAL p(a) / APPLY pall / COMMIT t3")
+        client.ask_all(["RESTORE t1", "ADD pall p(X)", "GOAL p(a)", "APPLY pall", "COMMIT t3"])
         assert client.ask("RESTORE t2") == ["changed 2"]
     os.rename("data", "data.old")
     assert follow_readme("-xzf")

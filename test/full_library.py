@@ -4,23 +4,10 @@
 Clients connect once it's full, because the runtime gives an older connection more room to work in.
 """
 import time
-from concurrent.futures import ThreadPoolExecutor
 from itertools import count
 
-from run import Client, running_server
-from withdraw import all_pages
-
-MEMORY = "200M"
-NO_ROOM = "ERR not_saved the server has no room\n"
-MANY_ARGUMENTS = ", ".join(f"a{i}" for i in range(3_000))
-
-
-def add_until_refused(lemmas):
-    client = Client()
-    for lemma in lemmas:
-        _, ending = client.send(f"ADD {lemma}")
-        if ending != "OK\n":
-            return ending
+from helpers.libraries import MANY_ARGUMENTS, MEMORY, NO_ROOM, add_until_refused
+from helpers.server import Client, ask_side_by_side, running_server
 
 
 def large_lemmas():
@@ -30,8 +17,7 @@ def large_lemmas():
 def withdraw_a_mistake():
     with running_server(memory=MEMORY):
         client = Client()
-        for request in ["ADD pa p(a)", "GOAL p(a)", "APPLY pa", "COMMIT t1"]:
-            client.ask(request)
+        client.ask_all(["ADD pa p(a)", "GOAL p(a)", "APPLY pa", "COMMIT t1"])
         assert add_until_refused(large_lemmas()) == NO_ROOM
 
         client = Client()
@@ -46,16 +32,6 @@ def withdraw_a_mistake():
         assert client.ask("WITHDRAW pa") == ["changed 2"]
 
 
-def ask_side_by_side(batches):
-    def ask_all(batch):
-        client = Client()
-        for request in batch:
-            client.ask(request)
-
-    with ThreadPoolExecutor(25) as pool:
-        list(pool.map(ask_all, batches))
-
-
 def stack_layers(name_size):
     """Each layer rests on the next, so withdrawing a layer's first lemma affects all before it."""
     layers = [
@@ -66,8 +42,7 @@ def stack_layers(name_size):
     client.ask("ADD ground p")
     below = "ground"
     for first, *_ in reversed(layers):
-        for request in ["GOAL p", f"APPLY {below}", f"COMMIT {first}"]:
-            client.ask(request)
+        client.ask_all(["GOAL p", f"APPLY {below}", f"COMMIT {first}"])
         below = first
 
     ask_side_by_side(
@@ -106,7 +81,7 @@ def withdraw_any_number(name_size, promised):
     # The first server was killed, so all that this one knows comes from the disk.
     with running_server(*options):
         listed = [f"dependent {name} {states[name]}" for name in sorted(states)]
-        assert all_pages(Client(), "DEPENDENTS ground") == listed
+        assert Client().all_pages("DEPENDENTS ground", promptly=True) == listed
 
 
 def use_up_the_room():
@@ -115,10 +90,8 @@ def use_up_the_room():
         client = Client()
         layers = stack_layers(100)
         base, *users = (f"e{n}".ljust(100, "x") for n in range(14))
-        for request in [f"ADD {base} p", "ADD spare p", "GOAL p", f"APPLY {base}"]:
-            client.ask(request)
-        for name in users:
-            client.ask(f"COMMIT {name}")
+        client.ask_all([f"ADD {base} p", "ADD spare p", "GOAL p", f"APPLY {base}"])
+        client.ask_all(f"COMMIT {name}" for name in users)
         add_until_refused(large_lemmas())
 
         ask_side_by_side([[f"WITHDRAW {name}" for name in layer[1:]] for layer in layers[:25]])
@@ -126,14 +99,12 @@ def use_up_the_room():
         assert client.ask(f"WITHDRAW {base}") == ["changed 14"]
 
         # This looks at all 50,000 lemmas. If that takes too much memory, the session carries on.
-        for request in ["GOAL p", "APPLY spare"]:
-            client.ask(request)
+        client.ask_all(["GOAL p", "APPLY spare"])
         try_change(client, "COMMIT ground", ["lemma ground p", "proved spare"])
         assert client.ask("GOALS") == ["savepoint 1 p"]
 
 
-if __name__ == "__main__":
-    withdraw_any_number(name_size=10, promised=8_000)
-    withdraw_any_number(name_size=100, promised=3_000)
-    use_up_the_room()
-    withdraw_a_mistake()
+withdraw_any_number(name_size=10, promised=8_000)
+withdraw_any_number(name_size=100, promised=3_000)
+use_up_the_room()
+withdraw_a_mistake()

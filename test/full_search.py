@@ -3,8 +3,8 @@
 from concurrent.futures import ThreadPoolExecutor
 from itertools import count
 
-from full_library import MANY_ARGUMENTS, MEMORY, NO_ROOM, add_until_refused
-from run import Client, running_server
+from helpers.libraries import MANY_ARGUMENTS, MEMORY, NO_ROOM, add_until_refused
+from helpers.server import Client, running_server
 
 
 def fill_with_small_lemmas(clients=20):

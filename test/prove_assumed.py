@@ -1,15 +1,14 @@
 #!/usr/bin/env python3
 """Proves assumed lemmas in a library that an earlier build saved, and in a large one."""
-from run import Client, add_from_many_clients, running_server
-from withdraw import DEPTH, all_pages, ask_promptly, stack_proofs, unpack
+from helpers.libraries import DEPTH, build_large_library, unpack
+from helpers.server import Client, running_server
 
 
 def use_earlier_data():
     """The last build that couldn't prove an assumed lemma saved this. It proved ra by pr and pa."""
     with running_server("--data", unpack("before_first_proofs.tar.gz")):
         client = Client()
-        for request in ["GOAL p(X) => r(X)", "APPLY qr", "APPLY pq", "USE 1"]:
-            client.ask(request)
+        client.ask_all(["GOAL p(X) => r(X)", "APPLY qr", "APPLY pq", "USE 1"])
         assert client.ask("COMMIT pr") == ["lemma pr p(X) => r(X)", "proved qr pq"]
         for request in ["COMMIT pr", "ADD pr p(X) => r(X)"]:
             client.ask(request, ending="ERR name_taken")
@@ -22,25 +21,24 @@ def use_earlier_data():
 
 def use_large_library():
     with running_server():
-        add_from_many_clients({f"other{n}": f"d({n})" for n in range(40_000)})
+        build_large_library()
         client = Client()
-        stack_proofs(client)
 
         # The circle would go through the whole stack.
-        for request in ["GOAL c(0)", "APPLY step", "APPLY c1", "APPLY c9999"]:
-            client.ask(request)
-        ask_promptly(client, "COMMIT c0", ending="ERR name_taken")
+        client.ask_all(["GOAL c(0)", "APPLY step", "APPLY c1", "APPLY c9999"])
+        client.ask("COMMIT c0", ending="ERR name_taken", promptly=True)
 
-        for request in ["BACK", "APPLY c1"]:
-            client.ask(request)
-        assert ask_promptly(client, "COMMIT c0") == ["lemma c0 c(0)", "proved step c1"]
+        client.ask_all(["BACK", "APPLY c1"])
+        assert client.ask("COMMIT c0", promptly=True) == ["lemma c0 c(0)", "proved step c1"]
 
     # The first server was killed, so all that this one knows comes from the disk.
     with running_server():
         client = Client()
-        assert all_pages(client, "BASIS c9999") == ["basis c1 standing", "basis step standing"]
-        assert ask_promptly(client, "WITHDRAW c1") == [f"changed {DEPTH}"]
-        assert client.ask("SHOW c0") == ["lemma c0 c(0)", "proved step c1", "suspended", "because c1"]
+        basis = client.all_pages("BASIS c9999", promptly=True)
+        assert basis == ["basis c1 standing", "basis step standing"]
+        assert client.ask("WITHDRAW c1", promptly=True) == [f"changed {DEPTH}"]
+        shown = client.ask("SHOW c0")
+        assert shown == ["lemma c0 c(0)", "proved step c1", "suspended", "because c1"]
 
 
 use_earlier_data()

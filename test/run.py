@@ -1,66 +1,11 @@
 #!/usr/bin/env python3
-"""Runs the built server at its largest sizes, and checks its replies against a full scan.
-
-The test runner sets PROGRAM and PORT.
-"""
+"""Runs the built server at its largest sizes, and checks its replies against a full scan."""
 import os
 import random
 import re
-import socket
-import subprocess
-from concurrent.futures import ThreadPoolExecutor
-from contextlib import contextmanager
 
-PORT = int(os.environ["PORT"])
-
-
-@contextmanager
-def running_server(*options, memory=None):
-    command = [os.environ["PROGRAM"], "--listen", f"127.0.0.1:{PORT}", *options]
-    settings = {**os.environ, "STET_MEMORY": memory} if memory else None
-    server = subprocess.Popen(command, stdout=subprocess.PIPE, env=settings)
-    try:
-        assert server.stdout.readline().startswith(b"listening on")
-        yield server
-    finally:
-        server.kill()
-        server.wait()
-
-
-class Client:
-    def __init__(self):
-        self.socket = socket.create_connection(("127.0.0.1", PORT), timeout=60)
-        self.replies = self.socket.makefile()
-
-    def send(self, request):
-        """Returns the reply's lines of data, and its last line."""
-        self.socket.sendall(f"{request}\n".encode())
-        lines = []
-        while (line := self.replies.readline())[:1].islower():
-            lines.append(line.rstrip())
-        return lines, line
-
-    def ask(self, request, ending="OK"):
-        """Returns the reply's lines of data, after checking how it ends."""
-        lines, line = self.send(request)
-        assert line.startswith(ending), f"{request[:80]} gave {line!r}"
-        return lines
-
-    def find(self, goal):
-        """Returns each match's bindings by its name, from all of the pages."""
-        matches, request = {}, f"FIND {goal}"
-        while request:
-            lines, request = self.ask(request), None
-            for line in lines:
-                kind, name, *rest = line.split(" ", 2)
-                if kind == "more":
-                    request = f"FIND {goal} FROM {name}"
-                    continue
-                assert kind == "match" and name not in matches, line
-                pairs = re.findall(r"(\S+) = ([^;]+)", "".join(rest))
-                matches[name] = {unknown: parse(value) for unknown, value in pairs}
-        return matches
-
+from helpers.libraries import add_from_many_clients
+from helpers.server import Client, running_server
 
 # The reference. An unknown is a string, and any other term is a tuple of a name and arguments.
 
@@ -120,21 +65,22 @@ def random_equation(leaves):
     return f"eq({random_term(leaves)}, {random_term(leaves)})"
 
 
-def add_from_many_clients(lemmas, count=50):
-    def add_share(first):
-        client = Client()
-        for name in list(lemmas)[first::count]:
-            client.ask(f"ADD {name} {lemmas[name]}")
-
-    with ThreadPoolExecutor(count) as pool:
-        list(pool.map(add_share, range(count)))
+def find(client, goal):
+    """Returns each match's bindings by its name, from all of the pages."""
+    matches = {}
+    for line in client.all_pages(f"FIND {goal}"):
+        kind, name, *rest = line.split(" ", 2)
+        assert kind == "match" and name not in matches, line
+        pairs = re.findall(r"(\S+) = ([^;]+)", "".join(rest))
+        matches[name] = {unknown: parse(value) for unknown, value in pairs}
+    return matches
 
 
 def compare_with_full_scan(client, lemmas):
     conclusions = {name: parse(re.sub("[XYZ]", r"?\g<0>.1", text)) for name, text in lemmas.items()}
     goals = [random_equation(["?a", "?b", "X", "0", "1"]) for _ in range(30)]
     for text in ["eq(?a, ?b)", "eq(?a, ?a)", *goals]:
-        goal, matches = parse(text), client.find(text)
+        goal, matches = parse(text), find(client, text)
         scanned = sorted(name for name in lemmas if can_unify(conclusions[name], goal))
         assert list(matches) == scanned, text
         for name, bindings in matches.items():
@@ -197,5 +143,4 @@ def main():
         search_for_too_long(Client())
 
 
-if __name__ == "__main__":
-    main()
+main()
