@@ -8,23 +8,15 @@ import server/scenarios {
 import ./model { Attempt, Command, Model }
 import ./random_commands
 import ./samples
+import ./scenes/harness {
+  cut_power_and_restart, refusal, send, send_all, state, states, wait_for_slow_saves, with_server,
+}
+import ./scenes/libraries {
+  add_order_lemmas, assumed_pr, build_on_pr, derive_le_step, derive_pr, le_step, proved_pr,
+  store_chain, store_two_proofs,
+}
 
 with scenarios
-
-fn with_server(scenario: fn()) {
-  scenarios.run(main, settings: ["--listen", "127.0.0.1:8090"], scenario)
-}
-
-// Sends a request on the named connection, which stays open. The reply is empty if there was none.
-fn send(connection: Str, request: Str) -> Text {
-  write_bytes(connection, "{request}\n", 10s).bytes().utf8_lossy().trim_end()
-}
-
-// Returns the word that follows ERR in the reply, or none if the request wasn't refused.
-fn refusal(connection: Str, request: Str) -> Text? {
-  reply = send(connection, request)
-  (try reply.strip_prefix("ERR ")).cut(' ').0
-}
 
 // ## Connections
 
@@ -107,8 +99,7 @@ test "lemmas are shared, can't be replaced, and survive a power failure" {
     expect refusal("bob", "ADD le_step p") == "name_taken"
     expect refusal("bob", "ADD vague p(?x)") == "has_unknowns"
 
-    power_loss()
-    start([])
+    cut_power_and_restart()
     expect send("cy", "SHOW le_step") == "lemma le_step le(X, Y) => le(X, s(Y))\nassumed\nOK"
     expect refusal("cy", "SHOW vague") == "no_lemma"
   })
@@ -157,9 +148,8 @@ test "whatever fails during a save, earlier lemmas are kept, and the reply tells
   with_server(() => {
     expect send("ann", "ADD a q(X) => p(X)") == "OK"
     reply = simulate(() => send("ann", "ADD b r"))
-    wait(1m)  // This lets a slow save end.
-    power_loss()
-    start([])
+    wait_for_slow_saves()
+    cut_power_and_restart()
 
     expect send("bob", "SHOW a") == "lemma a q(X) => p(X)\nassumed\nOK"
     expect send("bob", "FIND p(0)") == "match a ?X.1 = 0\nOK"
@@ -216,7 +206,7 @@ test "a lemma that's too large to try is listed as undecided, and hides no other
 test "whatever fails, a lemma and its place in the index are saved together" {
   with_server(() => {
     reply = simulate(() => send("ann", "ADD a p(0)"))
-    wait(1m)  // If only the connection was lost, a slow save could end between the two reads.
+    wait_for_slow_saves()  // Otherwise one could end between the two reads.
     was_saved = refusal("bob", "SHOW a") is none
     expect was_saved or reply != "OK"
     expect send("bob", "FIND p(0)") == if was_saved { "match a\nOK" } else { "OK" }
@@ -224,11 +214,6 @@ test "whatever fails, a lemma and its place in the index are saved together" {
 }
 
 // ## Sessions
-
-fn add_order_lemmas() {
-  expect send("setup", "ADD le_succ le(N, s(N))") == "OK"
-  expect send("setup", "ADD le_trans le(X, Y), le(Y, Z) => le(X, Z)") == "OK"
-}
 
 test "a session searches, applies, and backs out of a dead end" {
   with_server(() => {
@@ -323,24 +308,13 @@ test "each connection has its own session, which sees lemmas that were added sin
 
 // ## Committing
 
-fn send_all(connection: Str, requests: [Str]) {
-  for request in requests { expect send(connection, request).ends_with("OK") }
-}
-
-fn derive_le_step(connection: Str) {
-  send_all(connection, ["GOAL le(A, B) => le(A, s(B))", "APPLY le_trans", "USE 1", "APPLY le_succ"])
-}
-
-const le_step = "lemma le_step le(A, B) => le(A, s(B))\nproved le_trans le_succ\nOK"
-
 test "a committed lemma survives a power failure, and others can find it and build on it" {
   with_server(() => {
     add_order_lemmas()
     derive_le_step("ann")
     expect send("ann", "COMMIT le_step") == le_step
 
-    power_loss()
-    start([])
+    cut_power_and_restart()
     expect send("bob", "SHOW le_step") == le_step
     expect send("bob", "FIND le(0, s(1))").starts_with("match le_step ?A.1 = 0; ?B.1 = 1\n")
     send_all("bob", ["GOAL le(0, ?n)", "APPLY le_trans", "BACK", "APPLY le_step", "APPLY le_succ"])
@@ -408,27 +382,6 @@ test "whatever fails, a commit is saved whole or not at all, and a confirmed one
 }
 
 // ## Withdrawing
-
-// `ra` is proved from `qr` and `qa`, and `qa` from `pq` and `pa`.
-fn store_two_proofs() {
-  send_all("setup", ["ADD pa p(a)", "ADD pq p(X) => q(X)", "ADD qr q(X) => r(X)"])
-  send_all("setup", ["GOAL q(a)", "APPLY pq", "APPLY pa", "COMMIT qa"])
-  send_all("setup", ["GOAL r(a)", "APPLY qr", "APPLY qa", "COMMIT ra"])
-}
-
-// The state that SHOW gives for each lemma.
-fn states(names: [Str]) -> List<Text> { names.map(name => state(name)) }
-
-fn state(name: Str) -> Text {
-  reply = send("observer", "SHOW {name}")
-  match reply.lines() {
-    [_, _, "OK"] => "standing"
-    [_, _, "withdrawn", "OK"] => "withdrawn"
-    [_, _, "suspended", causes, "OK"] if causes.starts_with("because ") => "suspended"
-    [refused] if refused.starts_with("ERR no_lemma ") => "missing"
-    else => panic("SHOW gives a lemma, or says that there's none")
-  }
-}
 
 test "a withdrawal suspends what rests on it, and the names stay taken" {
   with_server(() => {
@@ -532,7 +485,7 @@ test "`changed 0` isn't sent until the withdrawal that it repeats is on disk" {
     expect write_bytes("bob", "", 20s).bytes() == "changed 0\nOK\n"
 
     power_loss()
-    set_disk_fault(:ok)
+    set_disk_fault(:ok)  // Only now, or a slow sync could end before the power fails.
     start([])
     expect state("a") == "withdrawn"
   })
@@ -581,11 +534,10 @@ test "whatever fails, a withdrawal that's sent again and confirmed is kept" {
   with_server(() => {
     send_all("ann", ["ADD a p"])
     _ = simulate(() => send("ann", "WITHDRAW a"))
-    wait(1m)  // This lets a slow save end.
+    wait_for_slow_saves()
     expect send("bob", "WITHDRAW a") is "changed 0\nOK" | "changed 1\nOK"
 
-    power_loss()
-    start([])
+    cut_power_and_restart()
     expect state("a") == "withdrawn"
   })
 }
@@ -602,9 +554,8 @@ test "whatever fails, a withdrawal or a restoration is saved whole or not at all
     }
 
     reply = simulate(() => send("ann", request))
-    wait(1m)  // This lets a slow save end.
-    power_loss()
-    start([])
+    wait_for_slow_saves()
+    cut_power_and_restart()
 
     shown = states(["a", "b"])
     expect shown == after or (shown == before and reply != "changed 2\nOK")
@@ -687,8 +638,7 @@ test "a new proof of a suspended lemma brings back what rests on it, and survive
     expect send("ann", "SHOW ra") == "lemma ra r(a)\nproved qr qa\nOK"
     expect send("ann", "DEPENDENTS pa") == "OK"
 
-    power_loss()
-    start([])
+    cut_power_and_restart()
     expect send("bob", "FIND p(a)") == "match pall ?X.1 = a\nOK"
     expect send("bob", "BASIS ra")
       == "basis pall standing\nbasis pq standing\nbasis qr standing\nOK"
@@ -708,12 +658,6 @@ test "a repair needs the same variables and order of premises, once unknowns hav
     send_all("ann", ["GOAL q, r => p(?y)", "APPLY b"])
     expect send("ann", "COMMIT c") == "lemma c q, r => p(V1)\nproved b\nOK"
   })
-}
-
-// `c` is proved from `b`, and `b` from `a`. Like `spare`, they all state `p`.
-fn store_chain() {
-  send_all("setup", ["ADD a p", "ADD spare p", "GOAL p", "APPLY a", "COMMIT b"])
-  send_all("setup", ["BACK", "APPLY b", "COMMIT c"])
 }
 
 test "a lemma can't be repaired from itself, or from one that rests on it" {
@@ -755,9 +699,8 @@ test "whatever fails, a new proof is saved with the states that follow from it, 
     store_chain()
     send_all("ann", ["WITHDRAW a", "GOAL p", "APPLY spare"])
     reply = simulate(() => send("ann", "COMMIT b"))
-    wait(1m)  // This lets a slow save end.
-    power_loss()
-    start([])
+    wait_for_slow_saves()
+    cut_power_and_restart()
 
     repaired = "lemma b p\nproved spare\nOK"
     shown = send("bob", "SHOW b")
@@ -771,19 +714,6 @@ test "whatever fails, a new proof is saved with the states that follow from it, 
 }
 
 // ## Proving what was assumed
-
-// `ra` is proved from `pa` and `pr`, which is assumed, though it follows from `qr` and `pq`.
-fn build_on_pr() {
-  send_all("setup", ["ADD pq p(X) => q(X)", "ADD qr q(X) => r(X)", "ADD pr p(X) => r(X)"])
-  send_all("setup", ["ADD pa p(a)", "GOAL r(a)", "APPLY pr", "APPLY pa", "COMMIT ra"])
-}
-
-fn derive_pr(connection: Str) {
-  send_all(connection, ["GOAL p(X) => r(X)", "APPLY qr", "APPLY pq", "USE 1"])
-}
-
-const assumed_pr = "lemma pr p(X) => r(X)\nassumed\nOK"
-const proved_pr = "lemma pr p(X) => r(X)\nproved qr pq\nOK"
 
 test "an assumed lemma can be proved once, and its proof's assumptions take its place" {
   with_server(() => {
@@ -858,8 +788,7 @@ test "a lemma that was assumed keeps its proof after a power failure, and can be
     derive_pr("ann")
     send_all("ann", ["COMMIT pr", "GOAL p(b) => r(b)", "APPLY pr", "USE 1", "COMMIT rb"])
 
-    power_loss()
-    start([])
+    cut_power_and_restart()
     expect send("bob", "WITHDRAW pq") == "changed 4\nOK"
     expect send("bob", "SHOW pr")
       == "lemma pr p(X) => r(X)\nproved qr pq\nsuspended\nbecause pq\nOK"
@@ -951,9 +880,8 @@ test "whatever fails, a lemma that was confirmed or shown as proved isn't assume
     send_all("ann", ["ADD a p", "ADD b p", "GOAL p", "APPLY b"])
     reply = simulate(() => send("ann", "COMMIT a"))
     shown_earlier = send("bob", "SHOW a")
-    wait(1m)  // This lets a slow save end.
-    power_loss()
-    start([])
+    wait_for_slow_saves()
+    cut_power_and_restart()
 
     proved = "lemma a p\nproved b\nOK"
     shown = send("cy", "SHOW a")
@@ -986,8 +914,7 @@ test "two clients get a plain model's replies to every command, across a power f
     var rng = random.new(seed), plain = Model(), attempts = [Attempt(), Attempt()]
     for turn in 0..120 {
       if turn == 80 {
-        power_loss()
-        start([])
+        cut_power_and_restart()
         attempts = [Attempt(), Attempt()]
       }
 
@@ -1008,8 +935,7 @@ test "two clients who withdraw what the other builds on get the plain model's re
     var rng = random.new(seed), plain = Model(), attempts = [Attempt(), Attempt()]
     for turn in 0..60 {
       if turn == 40 {
-        power_loss()
-        start([])
+        cut_power_and_restart()
         attempts = [Attempt(), Attempt()]
       }
 
