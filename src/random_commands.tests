@@ -1,4 +1,4 @@
-// Commands for the model's test. They use so few names that lemmas often fit, and unknowns clash.
+// Commands for the model's tests. They use so few names that lemmas often fit, and unknowns clash.
 import random { Rng }
 import ./model { Attempt, Command, Rule, Written }
 
@@ -52,8 +52,9 @@ fn mistyped(edit rng: Rng) -> Command {
   :mistyped(pick(edit rng, ["GOAL", "goal", " \tGoal"]), pick(edit rng, typos + ["", " "]))
 }
 
-// Any command at all, though a finished attempt is mostly committed or replaced.
-pub fn next(edit rng: Rng, attempt: Attempt) -> Command {
+// One command, which may be mistyped. If it isn't, it's anything but WITHDRAW, RESTORE, BASIS and
+// DEPENDENTS, which `for_withdrawing` draws. A finished attempt is mostly committed or replaced.
+pub fn for_deriving(edit rng: Rng, attempt: Attempt) -> Command {
   if rng.chance(0.04) { return mistyped(edit rng) }
   match rng.below(if attempt.is_finished() and rng.chance(0.8) { 4 } else { 26 }) {
     0..=1 => :commit(pick(edit rng, lemma_names))
@@ -70,9 +71,15 @@ pub fn next(edit rng: Rng, attempt: Attempt) -> Command {
   }
 }
 
-// A few commands of one client's, among lemmas that all fit each other. So proofs pile up, and what
-// they rest on is often withdrawn, even between a derivation's last step and its COMMIT.
-pub fn upkeep(edit rng: Rng) -> List<Command> {
+// One of these batches, among lemmas that all conclude `p`:
+// - an ADD, or a RESTORE;
+// - a WITHDRAW, and then a SHOW of each name;
+// - a SHOW, a FIND, a BASIS and a DEPENDENTS;
+// - a COMMIT of the client's last derivation, and then a new one, which waits for a later batch.
+//
+// So proofs pile up, and what they rest on is often withdrawn, even between a derivation's last
+// step and its COMMIT.
+pub fn for_withdrawing(edit rng: Rng) -> List<Command> {
   name = pick(edit rng, lemma_names)
   fact = Written { name: "p" }
   match rng.below(16) {
@@ -97,8 +104,8 @@ pub fn upkeep(edit rng: Rng) -> List<Command> {
   }
 }
 
-// The lemmas that `upkeep` finishes its derivations with.
-pub fn before_upkeep() -> List<Command> {
+// The lemmas that `for_withdrawing` finishes its derivations with.
+pub fn before_withdrawing() -> List<Command> {
   fact = Written { name: "p" }
   [
     :add("fact", Rule { premises: [], conclusion: fact }),
