@@ -1,3 +1,4 @@
+import ./samples { wide }
 import ./syntax { parse_statement, statement_text, term_text }
 
 fn start(statement: Str) -> Derivation { Derivation(parse_statement(statement)) }
@@ -47,9 +48,6 @@ test "goals that double at each step are refused in the end" {
   for _ in 0..10 { derivation = derivation.by("p(f(X, X)) => p(X)") }
   expect derivation.by("p(f(X, X)) => p(X)") fails :too_large
 }
-
-// A term of this many symbols.
-fn wide(size: Size) -> Text { "f(a" + ", a".repeat(size - 2) + ")" }
 
 test "a step may leave 4,000 symbols in the goals, and no more" {
   derivation = start("p({wide(1_999)})")

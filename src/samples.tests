@@ -4,6 +4,9 @@ import ./terms { Term, Unknown }
 
 pub fn term(text: Str) -> Term { syntax.parse_statement(text).conclusion }
 
+// A term of this many symbols, such as f(a, a, a) for 4.
+pub fn wide(size: Size, last: Str = "a") -> Text { "f({"a, ".repeat(size - 2)}{last})" }
+
 pub type Few = u8 where it < 3
 
 // A term with so few different names that two generated ones often unify.

@@ -1,8 +1,9 @@
+import ./samples { wide }
 import ./syntax { parse_statement }
 
 test "a session's memory is limited, and going back frees it" {
   // With its goal, each savepoint has 5,000 symbols.
-  var session = Session(parse_statement("p(a" + ", a".repeat(2_498) + ")"))
+  var session = Session(parse_statement(wide(2_500)))
   for _ in 0..49 { session.advance(session.current()) }
   expect session.advance(session.current()) fails :too_many_steps
 
@@ -12,7 +13,7 @@ test "a session's memory is limited, and going back frees it" {
 }
 
 test "hypotheses count toward a session's memory" {
-  var session = Session(parse_statement("p(a" + ", a".repeat(2_496) + ") => q"))
+  var session = Session(parse_statement("{wide(2_498)} => q"))
   for _ in 0..99 { session.advance(session.current()) }
   expect session.advance(session.current()) fails :too_many_steps
 }

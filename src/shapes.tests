@@ -28,9 +28,8 @@ expect found(["P"], "eq(0, 0)") == ["P"]
 expect found([], "?x").is_empty()
 
 test "conclusions that differ only after the path is cut off are both found" {
-  start = "f(" + "a, ".repeat(max_path_size - 1)
-  conclusions: List<Text> = ["{start}b)", "{start}c)"]
-  expect found(conclusions, each("{start}b)", "?x")) == conclusions
+  conclusions = ["b", "c"].map(last => samples.wide(max_path_size + 1, last))
+  expect found(conclusions, each(conclusions[0], "?x")) == conclusions
 }
 
 test "an unknown finds each lemma exactly once, unless that's too many" (

@@ -33,7 +33,7 @@ test "a unifier that doubles at each step is refused before it's built" {
 }
 
 test "a unifier may have 4,000 symbols, and no more" {
-  half = "g(a" + ", a".repeat(1_998) + ")"
+  half = samples.wide(2_000)
   expect unifier("f(?x, ?y)", "f({half}, ?x)") == "?x = {half}; ?y = {half}"
   expect unifier("f(?x, ?y, ?z)", "f({half}, ?x, a)") fails :too_large
 }

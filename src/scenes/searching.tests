@@ -26,7 +26,7 @@ test "a search keeps a lemma's variables apart from the goal's unknowns" {
 
 test "a long list stops at the name that the next page starts from, which sees newer lemmas" {
   with_server(() => {
-    large = "f(a" + ", a".repeat(2_999) + ")"
+    large = samples.wide(3_001)
     send_all("ann", ["ADD a p(X)", "ADD b p(X)", "ADD c p(X)", "GOAL p({large})"])
     request = each("FIND p({large})", "SEARCH")
     bindings = "?X.1 = {large}"
