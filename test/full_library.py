@@ -1,7 +1,7 @@
 #!/usr/bin/env python3
 """Changes a library that has no room for another lemma.
 
-Clients connect once it's full, because the runtime gives an older connection more room to work in.
+Most clients connect once it's full, since the runtime gives an older connection more room to work.
 """
 import time
 from itertools import count
@@ -18,7 +18,7 @@ def withdraw_a_mistake():
     with running_server(memory=MEMORY):
         client = Client()
         client.ask_all(["ADD pa p(a)", "GOAL p(a)", "APPLY pa", "COMMIT t1"])
-        assert add_until_refused(large_lemmas()) == NO_ROOM
+        assert add_until_refused(Client(), large_lemmas()) == NO_ROOM
 
         client = Client()
         assert client.ask("WITHDRAW pa") == ["changed 2"]
@@ -30,6 +30,23 @@ def withdraw_a_mistake():
         assert client.ask("SHOW t1") == ["lemma t1 p(a)", "proved pa", "suspended", "because pa"]
         assert client.ask("RESTORE pa") == ["changed 2"]
         assert client.ask("WITHDRAW pa") == ["changed 2"]
+
+
+def commit_only_a_repair():
+    with running_server("--data", "repair", memory=MEMORY):
+        client = Client()
+        client.ask_all(["ADD pa p(a)", "ADD pall p(X)", "ADD later p(a)"])
+        client.ask_all(["GOAL p(a)", "APPLY pa", "COMMIT t1", "WITHDRAW pa"])
+        client.ask_all(["GOAL p(a)", "APPLY pall"])
+        for lemmas in [large_lemmas(), (f"s{n} small(b{n})" for n in count())]:
+            assert add_until_refused(client, lemmas) == NO_ROOM
+
+        for name in ["fresh", "later"]:
+            client.ask(f"COMMIT {name}", ending=NO_ROOM)
+        client.ask("COMMIT pall", ending="ERR name_taken")
+        assert client.ask("COMMIT t1") == ["lemma t1 p(a)", "proved pall"]
+        assert client.ask("FIND p(a)") == ["match later", "match pall ?X.1 = a", "match t1"]
+        assert client.ask("SHOW later") == ["lemma later p(a)", "assumed"]
 
 
 def stack_layers(name_size):
@@ -63,7 +80,7 @@ def withdraw_any_number(name_size, promised):
     options = ["--data", f"names{name_size}"]
     with running_server(*options, memory=MEMORY):
         layers = stack_layers(name_size)
-        add_until_refused(large_lemmas())
+        add_until_refused(Client(), large_lemmas())
 
         client = Client()
         states = {name: "standing" for layer in layers for name in layer}
@@ -92,7 +109,7 @@ def use_up_the_room():
         base, *users = (f"e{n}".ljust(100, "x") for n in range(14))
         client.ask_all([f"ADD {base} p", "ADD spare p", "GOAL p", f"APPLY {base}"])
         client.ask_all(f"COMMIT {name}" for name in users)
-        add_until_refused(large_lemmas())
+        add_until_refused(Client(), large_lemmas())
 
         ask_side_by_side([[f"WITHDRAW {name}" for name in layer[1:]] for layer in layers[:25]])
         client = Client()
@@ -108,3 +125,4 @@ withdraw_any_number(name_size=10, promised=8_000)
 withdraw_any_number(name_size=100, promised=3_000)
 use_up_the_room()
 withdraw_a_mistake()
+commit_only_a_repair()

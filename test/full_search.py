@@ -11,9 +11,8 @@ def fill_with_small_lemmas(clients=20):
     numbers = count()
 
     def add_share(_):
-        return add_until_refused(
-            f"l{n} le(X, Y), le(Y, a{n}) => eq(f(a{n}, X), g(b{n}, X))" for n in numbers
-        )
+        lemmas = (f"l{n} le(X, Y), le(Y, a{n}) => eq(f(a{n}, X), g(b{n}, X))" for n in numbers)
+        return add_until_refused(Client(), lemmas)
 
     with ThreadPoolExecutor(clients) as pool:
         assert set(pool.map(add_share, range(clients))) == {NO_ROOM}

@@ -2,7 +2,7 @@
 import tasks
 import server/scenarios
 import ./harness { cut_power_and_restart, refusal, send, send_all, with_server }
-import ./libraries { add_order_lemmas, derive_le_step, le_step }
+import ./libraries { add_order_lemmas, derive_le_step, le_step, store_odd_names }
 
 with scenarios
 
@@ -38,6 +38,18 @@ test "a derivation with open goals doesn't commit, even if it was finished befor
 
     expect refusal("bob", "COMMIT le_step") == "no_session"
     expect refusal("ann", "SHOW le_step") == "no_lemma"
+  })
+}
+
+test "going back after a commit has no redo, and leaves the stored proof alone" {
+  with_server(() => {
+    store_odd_names()
+    send_all("ann", ["GOAL q", "APPLY pair", "APPLY FROM 2", "APPLY 2", "COMMIT GOAL"])
+    expect send("ann", "BACK 2") == "savepoint 2 q\ngoal 1 p\nOK"
+    expect refusal("ann", "BACK 3") == "no_savepoint"
+    send_all("ann", ["APPLY a9"])
+    expect send("ann", "COMMIT goal") == "lemma goal q\nproved pair FROM a9\nOK"
+    expect send("ann", "SHOW GOAL") == "lemma GOAL q\nproved pair FROM 2\nOK"
   })
 }
 

@@ -1,6 +1,7 @@
 // Reading lines, answering them, and closing a connection.
 import server/scenarios { checkpoint, close, send_sigterm, set_disk_fault, wait, write_bytes }
 import ./harness { refusal, send, send_all, with_server }
+import ./libraries { store_odd_names }
 
 with scenarios
 
@@ -29,6 +30,19 @@ test "a request with anything left over isn't run" {
     }
 
     expect send("ann", "COMMIT a") == "lemma a p => p\nproved\nOK"
+  })
+}
+
+test "a lemma's name may be a number or a word of the protocol" {
+  with_server(() => {
+    store_odd_names()
+    expect send("ann", "BASIS FROM FROM FROM") == "basis FROM standing\nOK"
+    send_all("ann", ["GOAL q", "APPLY pair"])
+    expect send("ann", "APPLY FROM 2") == "unifier\nsavepoint 2 q\ngoal 1 p\nOK"
+    expect send("ann", "APPLY 2") == "unifier\nsavepoint 3 q\nOK"
+    expect send("ann", "COMMIT GOAL") == "lemma GOAL q\nproved pair FROM 2\nOK"
+    expect refusal("ann", "SHOW GOAL x") == "syntax"
+    expect send("ann", "GOALS") == "savepoint 3 q\nOK"
   })
 }
 

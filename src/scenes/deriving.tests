@@ -1,7 +1,7 @@
 // A session's goals, steps and savepoints.
 import server/scenarios
 import ./harness { refusal, send, send_all, with_server }
-import ./libraries { add_order_lemmas }
+import ./libraries { add_order_lemmas, store_odd_names }
 
 with scenarios
 
@@ -64,6 +64,22 @@ test "a request that's refused leaves the session as it was, unless it's a GOAL"
       expect refusal("ann", request) == word
       expect send("ann", "GOALS") == stated
     }
+  })
+}
+
+test "APPLY checks the session, the lemma, its state, the goal and the fit, in that order" {
+  with_server(() => {
+    store_odd_names()
+    send_all("ann", ["GOAL q", "APPLY pair", "APPLY FROM 2", "APPLY 2", "COMMIT GOAL"])
+    send_all("ann", ["BACK 2", "APPLY a9", "COMMIT goal"])
+    expect send("bob", "WITHDRAW a9") == "changed 2\nOK"
+
+    expect refusal("bob", "APPLY nope 7") == "no_session"
+    send_all("bob", ["GOAL r"])
+    expect refusal("bob", "APPLY nope 7") == "no_lemma"
+    expect send("bob", "APPLY goal 7") == "ERR not_standing goal is suspended"
+    expect refusal("bob", "APPLY GOAL 7") == "no_goal"
+    expect refusal("bob", "APPLY GOAL") == "no_fit"
   })
 }
 

@@ -14,6 +14,15 @@ pub fn store_two_proofs() {
   send_all("setup", ["GOAL r(a)", "APPLY qr", "APPLY qa", "COMMIT ra"])
 }
 
+// Apart from `pair`, they all state `p`.
+pub fn store_odd_names() {
+  for name in ["a9", "a10", "_a", "FROM", "A9", "2", "a.b", "a'"] {
+    expect send("setup", "ADD {name} p") == "OK"
+  }
+
+  expect send("setup", "ADD pair p, p => q") == "OK"
+}
+
 // ## A new lemma, le_step
 
 pub fn add_order_lemmas() {

@@ -2,6 +2,7 @@
 import server/scenarios
 import ../samples
 import ./harness { refusal, send, send_all, with_server }
+import ./libraries { store_odd_names }
 
 with scenarios
 
@@ -12,6 +13,15 @@ test "FIND lists the lemmas that fit, with their substitutions" {
     expect send("bob", "FIND le(0, 0)") == "match le_refl ?X.1 = 0\nmatch le_zero ?X.1 = 0\nOK"
     expect send("bob", "FIND le(0, 0) from le_zero") == "match le_zero ?X.1 = 0\nOK"
     expect send("bob", "FIND le(1, 0)") == "OK"
+  })
+}
+
+test "names are ordered by their bytes" {
+  with_server(() => {
+    store_odd_names()
+    expect send("ann", "FIND p")
+      == "match 2\nmatch A9\nmatch FROM\nmatch _a\nmatch a'\nmatch a.b\nmatch a10\nmatch a9\nOK"
+    expect send("ann", "FIND p FROM a1") == "match a10\nmatch a9\nOK"
   })
 }
 

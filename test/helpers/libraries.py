@@ -44,9 +44,8 @@ def build_large_library():
         )
 
 
-def add_until_refused(lemmas):
+def add_until_refused(client, lemmas):
     """Returns the refusal. Each lemma is a name and then a statement."""
-    client = Client()
     for lemma in lemmas:
         _, ending = client.send(f"ADD {lemma}")
         if ending != "OK\n":
