@@ -227,9 +227,8 @@ fn commit(session: Session, name: Text) -> Text {
   lemmas_used = session.lemmas_used()
   has_room = has_room_for_lemmas()
   save((saved, _) => {
-    is_repair = saved.standings.state(name) == :suspended
-    saved.commit(name, theorem, lemmas_used)
-    if not has_room and not is_repair { fail memory_is_full() }
+    kind = saved.commit(name, theorem, lemmas_used)
+    if not has_room and kind != :repair { fail memory_is_full() }
   })
 
   // The reply isn't read from the store, where another connection may have withdrawn it already.

@@ -143,37 +143,43 @@ pub fn Library.set_withdrawn(edit self, name: Text, is_withdrawn: Bool) -> Set<T
   @standings.set_withdrawn(@lemmas, name, is_withdrawn)
 }
 
-pub spec fn Library.accepts(self, name: Str, statement: Statement) -> Bool {
-  @lemmas.row(name) is none and is_closed_statement(statement)
-}
+// ## Storing lemmas
 
 // Stores a lemma on its author's word.
 pub fn Library.assume(edit self, name: Str, statement: Statement) {
-  claim succeeds == (old self).accepts(name, statement)
+  claim succeeds == ((old @lemmas).row(name) is none and is_closed_statement(statement))
   claim if succeeds { @lemmas.row(name) == Lemma { statement, origin: :assumed } }
   claim identical(@standings, old @standings)
 
-  @insert(name, Lemma { statement, origin: :assumed })
+  @store_new_lemma(name, Lemma { statement, origin: :assumed })
 }
 
-// Whether a proof of this statement may replace that lemma's.
-pub fn Library.can_repair(self, name: Str, statement: Statement) -> Bool {
-  claim result
-    == (@lemmas.row(name) is some(lemma)
-      and lemma.statement == statement
-      and @standings.state(name) == :suspended)
+pub type CommitKind = new_lemma | first_proof | repair
 
-  @standings.state(name) == :suspended and @lemmas.get(name)?.statement == statement
+// What each kind of COMMIT needs of the name that it's given. Its proof may still be refused.
+pub spec fn Library.name_allows(self, kind: CommitKind, name: Str, statement: Statement) -> Bool {
+  stored = @lemmas.row(name)
+  match kind {
+    :new_lemma => stored is none
+    :first_proof => stored == Lemma { statement, origin: :assumed } and @is_standing(name)
+    :repair => stored?.statement == statement and @standings.state(name) == :suspended
+  }
 }
 
-// Whether that lemma is standing and assumed, and has just this statement.
-pub fn Library.assumes(self, name: Str, statement: Statement) -> Bool {
-  claim result
-    == (@lemmas.row(name) == Lemma { statement, origin: :assumed } and @is_standing(name))
+// Returns none if the name is taken.
+fn Library.commit_kind(self, name: Str, statement: Statement) -> CommitKind? {
+  claim every kind: CommitKind { (result == kind) == @name_allows(kind, name, statement) }
 
-  @standings.state(name) == :standing
-    and @lemmas.read(name, lemma => lemma.origin is :assumed and lemma.statement == statement)
-      == true
+  (has_same_statement, is_assumed) = @lemmas.read(
+    name,
+    lemma => (lemma.statement == statement, lemma.origin is :assumed),
+  ) else return :new_lemma
+  if not has_same_statement { return none }
+  match @standings.state(name) {
+    :standing if is_assumed => :first_proof
+    :suspended => :repair
+    :standing | :withdrawn => none
+  }
 }
 
 // A proof from these lemmas would make the named one rest on itself.
@@ -181,15 +187,20 @@ pub spec fn is_circular(lemmas: Lemmas, name: Text, lemmas_used: [Text]) -> Bool
   any used in lemmas_used { reaches(lemmas, used, name) }
 }
 
-// Stores a new lemma, the first proof of an assumed one, or a new proof of a suspended one. A
-// repair can't be circular, because no standing lemma rests on a suspended one.
-pub fn Library.commit(edit self, name: Text, theorem: Theorem, lemmas_used: List<Text>) {
+// Stores a theorem as proved from those lemmas, and returns the kind of COMMIT that it was.
+pub fn Library.commit(
+  edit self,
+  name: Text,
+  theorem: Theorem,
+  lemmas_used: List<Text>,
+) -> ignorable CommitKind {
   claim succeeds
     == ((every used in lemmas_used { (old self).is_standing(used) })
-      and ((old self).accepts(name, theorem.statement)
-        or (old self).can_repair(name, theorem.statement)
-        or ((old self).assumes(name, theorem.statement)
+      and ((old self).name_allows(:new_lemma, name, theorem.statement)
+        or (old self).name_allows(:repair, name, theorem.statement)
+        or ((old self).name_allows(:first_proof, name, theorem.statement)
           and not is_circular(old @lemmas, name, lemmas_used))))
+  claim if succeeds { (old self).name_allows(result, name, theorem.statement) }
   claim if succeeds {
     @lemmas.row(name) == Lemma { statement: theorem.statement, origin: :proved(lemmas_used) }
   }
@@ -206,7 +217,7 @@ pub fn Library.commit(edit self, name: Text, theorem: Theorem, lemmas_used: List
   claim if fails { identical(self, old self) }
 
   // Proving an assumed lemma changes no state, and doesn't index it again.
-  claim if (old self).assumes(name, theorem.statement) {
+  claim if (old self).name_allows(:first_proof, name, theorem.statement) {
     identical(@standings, old @standings) and identical(@index, old @index)
   }
 
@@ -218,21 +229,34 @@ pub fn Library.commit(edit self, name: Text, theorem: Theorem, lemmas_used: List
 
   for used in lemmas_used { @require_standing(used) }
   lemma = Lemma { statement: theorem.statement, origin: :proved(lemmas_used) }
-  if @assumes(name, lemma.statement) { return @prove_assumption(name, lemma) }
-  if not @can_repair(name, lemma.statement) { return @insert(name, lemma) }
-  @lemmas.put(name, lemma)
-  prove if (old self).is_sound() {
-    is_well_founded(@lemmas) and @standings.is_current_apart_from(@lemmas, name)
-  } by {
-    new_proof_is_safe(@standings, old @lemmas, @lemmas, name)
+  kind = @commit_kind(name, lemma.statement) else fail Refusal.name_taken
+  match kind {
+    :new_lemma => @store_new_lemma(name, lemma)
+    :first_proof => @store_first_proof(name, lemma)
+    :repair => @store_repair(name, lemma)
   }
 
-  @standings.review(@lemmas, name)
+  kind
+}
+
+// ADD comes straight here, so this checks the statement and the name for itself.
+fn Library.store_new_lemma(edit self, name: Str, lemma: Lemma) {
+  proved require every used in lemma.lemmas_used() { @is_standing(used) }
+  claim if (old self).is_sound() { @is_sound() }
+
+  if lemma.statement.has_unknowns() { fail Refusal.has_unknowns }
+  if @lemmas.has(name) { fail Refusal.name_taken }
+  @lemmas.insert(name, lemma)
+  prove if (old self).is_sound() { @is_sound() } by {
+    states_are_kept(@standings, old @lemmas, @lemmas, name)
+  }
+
+  @index.add(name, lemma.statement.conclusion)
 }
 
 // The lemma and all that its proof uses are standing, so no state changes.
-fn Library.prove_assumption(edit self, name: Text, lemma: Lemma) {
-  proved require @assumes(name, lemma.statement)
+fn Library.store_first_proof(edit self, name: Text, lemma: Lemma) {
+  proved require @name_allows(:first_proof, name, lemma.statement)
   proved require every used in lemma.lemmas_used() { @is_standing(used) }
   claim fails == is_circular(old @lemmas, name, lemma.lemmas_used())
   claim if (old self).is_sound() { @is_sound() }
@@ -245,16 +269,18 @@ fn Library.prove_assumption(edit self, name: Text, lemma: Lemma) {
   }
 }
 
-fn Library.insert(edit self, name: Str, lemma: Lemma) {
+// A repair can't be circular, because no standing lemma rests on a suspended one.
+fn Library.store_repair(edit self, name: Text, take lemma: Lemma) {
+  proved require @name_allows(:repair, name, lemma.statement)
   proved require every used in lemma.lemmas_used() { @is_standing(used) }
   claim if (old self).is_sound() { @is_sound() }
 
-  if lemma.statement.has_unknowns() { fail Refusal.has_unknowns }
-  if @lemmas.has(name) { fail Refusal.name_taken }
-  @lemmas.insert(name, lemma)
-  prove if (old self).is_sound() { @is_sound() } by {
-    states_are_kept(@standings, old @lemmas, @lemmas, name)
+  @lemmas.put(name, lemma)
+  prove if (old self).is_sound() {
+    is_well_founded(@lemmas) and @standings.is_current_apart_from(@lemmas, name)
+  } by {
+    new_proof_is_safe(@standings, old @lemmas, @lemmas, name)
   }
 
-  @index.add(name, lemma.statement.conclusion)
+  @standings.review(@lemmas, name)
 }

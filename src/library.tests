@@ -9,10 +9,10 @@ fn lemma_of(statement: Str, origin: Origin = :assumed) -> Lemma {
 // stand, and `s` rests on the withdrawn `w`.
 fn is_allowed(change: fn(edit Library)) -> Bool {
   var before = Library(), tx = fake_tx("", Moment.epoch())
-  before.insert("a", lemma_of("p"))
-  before.insert("t", lemma_of("p", :proved(["a"])))
-  before.insert("w", lemma_of("p"))
-  before.insert("s", lemma_of("p", :proved(["w"])))
+  before.store_new_lemma("a", lemma_of("p"))
+  before.store_new_lemma("t", lemma_of("p", :proved(["a"])))
+  before.store_new_lemma("w", lemma_of("p"))
+  before.store_new_lemma("s", lemma_of("p", :proved(["w"])))
   _ = before.set_withdrawn("w", true)
   var after = copy before
   change(edit after)
@@ -20,7 +20,7 @@ fn is_allowed(change: fn(edit Library)) -> Bool {
   tx.broken_rule is none
 }
 
-expect is_allowed((edit saved) => saved.insert("b", lemma_of("q")))
+expect is_allowed((edit saved) => saved.store_new_lemma("b", lemma_of("q")))
 expect not is_allowed((edit saved) => saved.lemmas.put("a", lemma_of("q")))
 expect is_allowed((edit saved) => saved.lemmas.put("a", lemma_of("p", :proved([]))))
 expect not is_allowed((edit saved) => saved.lemmas.put("a", lemma_of("q", :proved([]))))

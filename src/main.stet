@@ -13,8 +13,9 @@ import ./talk
 
 // No lemma is stored behind the back of the claims on commands.run.
 claim never uses saved_state.Database.change except [commands.run]
-claim never uses Library.insert except [Library.assume, Library.commit]
-claim never uses Library.prove_assumption except [Library.commit]
+claim never uses Library.store_new_lemma except [Library.assume, Library.commit]
+claim never uses Library.store_first_proof except [Library.commit]
+claim never uses Library.store_repair except [Library.commit]
 
 data Options is cli.Cli {
   listen: net.Address,  // where clients connect
