@@ -8,7 +8,7 @@ import ./library { database, Lemma, Library }
 import ./protocol { Request, SessionRequest }
 import ./refusal { Refusal }
 import ./replies
-import ./saving { has_room_for_lemmas, memory_is_full, save }
+import ./saving
 import ./search
 import ./sessions { Session }
 import ./terms { Generation, is_fresh, Term }
@@ -101,12 +101,7 @@ fn run(edit session: Session?, request: Request) -> Text {
 
   match request {
     :add(name, statement) => {
-      has_room = has_room_for_lemmas()
-      save((saved, _) => {
-        saved.assume(name, statement)
-        if not has_room { fail memory_is_full() }
-      })
-
+      saving.assume(name, statement)
       "OK"
     }
     :show(name) => show(database.state().value, name)
@@ -115,10 +110,7 @@ fn run(edit session: Session?, request: Request) -> Text {
       saved = database.state()
       replies.listing(relation, take_turns(() => tracing.list(saved.value, relation, name, from)))
     }
-    :set_withdrawn(name, is_withdrawn) => replies.changed(save((saved, tx) => {
-      tx.allow_when_full()
-      saved.set_withdrawn(name, is_withdrawn).size
-    }))
+    :set_withdrawn(name, is_withdrawn) => replies.changed(saving.set_withdrawn(name, is_withdrawn))
     :goal(statement) => {
       started = Session(statement)
       session = started
@@ -225,11 +217,7 @@ fn commit(session: Session, name: Text) -> Text {
 
   theorem = session.current().finish()
   lemmas_used = session.lemmas_used()
-  has_room = has_room_for_lemmas()
-  save((saved, _) => {
-    kind = saved.commit(name, theorem, lemmas_used)
-    if not has_room and kind != :repair { fail memory_is_full() }
-  })
+  saving.commit(name, theorem, lemmas_used)
 
   // The reply isn't read from the store, where another connection may have withdrawn it already.
   replies.lemma(
