@@ -102,7 +102,7 @@ fn run(edit session: Session?, request: Request) -> Text {
   match request {
     :add(name, statement) => {
       saving.assume(name, statement)
-      "OK"
+      replies.added
     }
     :show(name) => show(database.state().value, name)
     :find(goal, from) => find(goal, goal.fresh_generation(), from)
@@ -128,14 +128,17 @@ fn show(saved: Library, name: Text) -> Text {
     saved.lemmas.row(name) is some(stored) and any tracing.causes(traced, asked) returned found {
       identical(traced, saved)
         and asked == name
-        and result == replies.lemma(name, stored, :suspended, found)
+        and result == replies.suspended_lemma(name, stored, found)
     }
   }
 
   lemma = saved.lemma(name)
-  state = saved.standings.state(name)
-  if state != :suspended { return replies.lemma(name, lemma, state) }
-  replies.lemma(name, lemma, state, take_turns(() => tracing.causes(saved, name)))
+  match saved.standings.state(name) {
+    :standing => replies.standing_lemma(name, lemma)
+    :withdrawn => replies.withdrawn_lemma(name, lemma)
+    :suspended =>
+      replies.suspended_lemma(name, lemma, take_turns(() => tracing.causes(saved, name)))
+  }
 }
 
 fn run_in_session(edit session: Session, request: SessionRequest) -> Text {
@@ -220,11 +223,7 @@ fn commit(session: Session, name: Text) -> Text {
   saving.commit(name, theorem, lemmas_used)
 
   // The reply isn't read from the store, where another connection may have withdrawn it already.
-  replies.lemma(
-    name,
-    Lemma { statement: theorem.statement, origin: :proved(lemmas_used) },
-    :standing,
-  )
+  replies.standing_lemma(name, Lemma { statement: theorem.statement, origin: :proved(lemmas_used) })
 }
 
 fn find(goal: Term, generation: Generation, from: Text) -> Text {

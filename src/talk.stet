@@ -7,6 +7,7 @@ import server/listener
 import ./commands
 import ./protocol { UnknownCommand }
 import ./refusal { CircularProof, NotStanding, Refusal }
+import ./replies
 import ./sessions { Session }
 
 // The largest statement fits in this, even if every name in it is as long as a name can be.
@@ -28,20 +29,9 @@ pub fn handle_connection(edit connection: listener.Connection) {
     line = connection.read_line(max_line_bytes).utf8_lossy()
     if line.is_blank() { continue }
 
-    reply = commands.run_line(edit session, line) catch e {
-      match e {
-        // The client may be speaking another protocol, so its later lines mustn't run as commands.
-        UnknownCommand(_) => return connection.send("ERR unknown there's no such command\n")
-        scan.ParseError(problem) => "ERR syntax column {problem.column}: {problem.message}"
-        Refusal(reason) => "ERR {reason.name} {reason.message}"
-        NotStanding(lemma) => "ERR not_standing {lemma.name} is {lemma.state.name}"
-        CircularProof(lemma) => "ERR name_taken this proof rests on {lemma.name} itself"
-        error.Error(failure) => {
-          Log.line("can't save a lemma: {failure}")
-          failed_save(failure.had_no_effect(), failure.cause is :no_memory | :full)
-        }
-        tasks.StopReport(stop) => failed_save(not stop.had_side_effect, stop.reason is :memory)
-      }
+    reply = answer(edit session, line) catch UnknownCommand(_) {
+      // The client may be speaking another protocol, so its later lines mustn't run as commands.
+      return connection.send(replies.unknown_command)
     }
 
     connection.send("{reply}\n")
@@ -49,18 +39,30 @@ pub fn handle_connection(edit connection: listener.Connection) {
   }
 }
 
-table failed_save(had_no_effect: Bool, lacked_room: Bool) -> Str {
-  true  | true  => "ERR not_saved the server has no room"
-  true  | false => "ERR not_saved the lemma couldn't be saved"
-  false | _     => "ERR maybe_saved the lemma may or may not have been saved"
+// Returns the reply to a line, even one that's refused. It fails only if the line isn't a command.
+fn answer(edit session: Session?, line: Str) -> Text {
+  commands.run_line(edit session, line) catch e {
+    match e {
+      UnknownCommand(unknown) => fail unknown
+      scan.ParseError(problem) => replies.syntax_error(problem)
+      Refusal(reason) => replies.refused(reason)
+      NotStanding(lemma) => replies.not_standing(lemma)
+      CircularProof(lemma) => replies.circular_proof(lemma)
+      error.Error(failure) => {
+        Log.line("can't save a lemma: {failure}")
+        replies.failed_save(failure.had_no_effect(), failure.cause is :no_memory | :full)
+      }
+      tasks.StopReport(stop) =>
+        replies.failed_save(not stop.had_side_effect, stop.reason is :memory)
+    }
+  }
 }
 
 pub fn send_goodbye(socket: net.Conn, reason: listener.EndReason) {
   match reason {
     // A stop may come partway through a reply, but that reply then has no OK.
-    :full | :stopped(:memory) =>
-      _ = Net.write(socket, "ERR full the server has no room for this session\n")
-    :too_long => _ = Net.write(socket, "ERR too_long a line has over {max_line_bytes} bytes\n")
+    :full | :stopped(:memory) => _ = Net.write(socket, replies.no_room_for_session)
+    :too_long => _ = Net.write(socket, replies.line_too_long(max_line_bytes))
     :draining | :idle | :stopped(_) | :closed | :aborted => {}
   }
 }
