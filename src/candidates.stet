@@ -1,22 +1,23 @@
-// The lemmas that a search tries, in order of name. They're those that the index proposes, or if
-// there's no room to list those, all that are standing.
+// The lemmas that a search tries, in order of name. They're the standing ones that the index
+// proposes, or if it proposes more than `max_listed`, all the standing ones, which takes no list.
 import server/config
 import ./library { Library }
 import ./shapes { has_shape }
 import ./terms { Term }
 
-// A search can list this many even when memory is full.
-pub const few = 5_000
+// A search can list this many names however short memory is.
+pub const always_listable = 5_000
 
 // What it takes to list, sort and copy the longest name.
 const bytes_per_name = 300
 
-// How many a search has the memory to list.
-pub fn room(saved: Library) -> Size {
+// How many names a search has the memory to list.
+pub fn max_listed_now(saved: Library) -> Size {
   count = saved.lemmas.size()
-  if config.has_memory_for_growth(count * bytes_per_name) { count } else { few }
+  if config.has_memory_for_growth(count * bytes_per_name) { count } else { always_listable }
 }
 
+// `listed` is none if the index proposed too many.
 pub type Candidates { listed: List<Text>? }
   claim if @listed is some(names) { names.is_sorted() }
 
@@ -34,8 +35,13 @@ pub fn Candidates.new(saved: Library, goal: Term, max_listed: Size) -> Candidate
     }
   }
 
-  Candidates { listed: saved.candidates(goal, max_listed) }
+  var names = saved.index.look_up(goal, max_listed) else return Candidates { listed: none }
+  if not saved.standings.all_stand() { names.retain(name => is_searchable(saved, name)) }
+  names.sort()
+  Candidates { listed: names }
 }
+
+fn is_searchable(saved: Library, name: Str) -> Bool { saved.standings.state(name) == :standing }
 
 pub spec fn Candidates.has(self, saved: Library, name: Text) -> Bool {
   if @listed is some(names) { names.has(name) } else { saved.is_standing(name) }
@@ -57,7 +63,7 @@ pub fn Candidates.next(self, saved: Library, from: Text, last: Text?) -> Text? {
   }
 
   for row in saved.lemmas.all().from(from).after(last) {
-    if saved.standings.state(row.key()) == :standing { return row.key() }
+    if is_searchable(saved, row.key()) { return row.key() }
   }
 
   none

@@ -240,9 +240,9 @@ fn find(goal: Term, generation: Generation, from: Text) -> Text {
   }
 
   saved = database.state()
-  room = candidates.room(saved.value)
+  max_listed = candidates.max_listed_now(saved.value)
   replies.page(tasks.limit_waits(max_work_time, () => {
-    search.find(saved.value, goal, generation, from, max_candidates: room)
+    search.find(saved.value, goal, generation, from, max_listed: max_listed)
   }))
 }
 

@@ -4,9 +4,9 @@ import server/store
 import ./dependencies { is_well_founded, Lemmas, reaches, with_dependents }
 import ./derivations { Theorem }
 import ./refusal { CircularProof, NotStanding, Refusal }
-import ./shapes { has_shape }
+import ./shapes
 import ./standings { new_proof_is_safe, Standings, states_are_kept }
-import ./terms { is_closed_statement, Statement, Term }
+import ./terms { is_closed_statement, Statement }
 
 pub type Origin = assumed | proved(lemmas_used: List<Text>)
 
@@ -21,7 +21,7 @@ pub fn Lemma.lemmas_used(self) -> [Text] {
 
 pub type Library {
   pub readonly lemmas: Lemmas = store.Table(),
-  index: shapes.Tree = shapes.Tree(),
+  pub readonly index: shapes.Tree = shapes.Tree(),
   pub readonly standings: Standings = Standings(),
 }
 
@@ -78,29 +78,6 @@ pub proof fn new_library_is_valid() {
 }
 
 pub fn Library.new() -> Library { Library {} }
-
-// The names, in order, of the standing lemmas whose conclusions may unify with the goal. It's none
-// if the index proposes more than `limit`.
-pub fn Library.candidates(self, goal: Term, limit: Size) -> List<Text>? {
-  claim if result is some(listed) {
-    listed.is_sorted() and every name in listed { @standings.state(name) == :standing }
-  }
-
-  claim every name: Text {
-    if result is some(listed)
-        and @is_indexed()
-        and @lemmas.row(name) is some(lemma)
-        and @is_standing(name)
-        and has_shape(lemma.statement.conclusion, goal) {
-      listed.has(name)
-    }
-  }
-
-  var names = try @index.candidates(goal, limit)
-  if not @standings.all_stand() { names.retain(name => @standings.state(name) == :standing) }
-  names.sort()
-  names
-}
 
 pub fn Library.lemma(self, name: Str) -> Lemma {
   claim if succeeds { @lemmas.row(name) == result } else { @lemmas.row(name) is none }

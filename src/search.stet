@@ -31,14 +31,14 @@ pub spec fn fits(
 
 // Returns the matches whose names are `from` or later, in order. The lemmas' variables become
 // unknowns of `generation`. Other tasks run meanwhile, and the page ends at the caller's deadline.
-// If the index proposes more than `max_candidates`, it tries every lemma, which takes no list.
+// If the index proposes more than `max_listed`, it tries every lemma, which takes no list.
 pub fn find(
   saved: Library,
   goal: Term,
   generation: Generation,
   from: Text,
   page_size: Size = usual_page_size,
-  max_candidates: Size = candidates.few,
+  max_listed: Size = candidates.always_listable,
 ) -> Page {
   // An unknown that a lemma shared with the goal could hide a match.
   proved require is_fresh(generation, goal)
@@ -95,7 +95,7 @@ pub fn find(
     every try_lemma(_, tried) returned _ { tried == from }
   }
 
-  to_try = cores.compute(() => Candidates(saved, goal, max_candidates)) else fail Refusal.timed_out
+  to_try = cores.compute(() => Candidates(saved, goal, max_listed)) else fail Refusal.timed_out
   var matches = List<Match>(), size = 0, last: Text? = none
   loop {
     invariant every found in matches { from <= found.name and not is_ahead(found.name, from, last) }

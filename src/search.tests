@@ -40,11 +40,11 @@ test "the pages together are just what a full scan finds" (
   }
 
   goal = sketch.term()
-  room = each(0, conclusions.size)
+  max_listed = each(0, conclusions.size)
   scanned = saved.lemmas.all().to_list().filter_map(((name, lemma)) => {
     bindings = unify(lemma.statement.conclusion.open(1), goal) catch _ {
       // Unification gave up, but the index may be able to tell that the shapes clash.
-      return if saved.candidates(goal, room)?.has(name) != false {
+      return if saved.index.look_up(goal, max_listed)?.has(name) != false {
         some(Match { name, bindings: none })
       } else {
         none
@@ -56,7 +56,7 @@ test "the pages together are just what a full scan finds" (
 
   var paged = List<Match>(), next: Text? = ""
   while next is some(from) {
-    page = find(saved, goal, 1, from, page_size: 1 + extra_size, max_candidates: room)
+    page = find(saved, goal, 1, from, page_size: 1 + extra_size, max_listed: max_listed)
     expect page.next is none or not page.matches.is_empty()
     paged.extend(page.matches)
     next = page.next

@@ -156,8 +156,9 @@ spec fn agrees(path: [Step], skips: Int, goal: [Step]) -> Bool {
   label == wanted and agrees(path[1..], 0, goal[1..])
 }
 
-// Returns none if there are more than `limit`.
-pub fn Tree.candidates(self, goal: Term, limit: Size) -> List<Text>? {
+// The lemmas whose conclusions may have the goal's shape, whatever their states, and in no
+// particular order. Returns none if there are more than `max_listed`.
+pub fn Tree.look_up(self, goal: Term, max_listed: Size) -> List<Text>? {
   // No conclusion with the goal's shape is missed.
   claim every name: Text {
     every conclusion: Term {
@@ -169,7 +170,7 @@ pub fn Tree.candidates(self, goal: Term, limit: Size) -> List<Text>? {
     paths_agree(conclusion, goal, [], [])
   }
 
-  var path = List<Step>(), found = Found { limit }
+  var path = List<Step>(), found = Found { max_listed }
   add_steps(edit path, goal)
   @collect(root, 0, path, edit found) catch TooMany(_) { return none }
   found.names
@@ -178,7 +179,7 @@ pub fn Tree.candidates(self, goal: Term, limit: Size) -> List<Text>? {
 // Unlike a List, this has no limit on its size.
 spec data AnyPath { steps: List<Step> }
 
-data Found { names: List<Text> = [], limit: Size }
+data Found { names: List<Text> = [], max_listed: Size }
 
 data TooMany {}
 
@@ -204,7 +205,7 @@ fn Tree.collect(self, node: Node, skips: Int, goal: [Step], edit found: Found) {
       }
     }
 
-    if found.names.size == found.limit { fail TooMany {} }
+    if found.names.size == found.max_listed { fail TooMany {} }
     found.names.push(row.key().1)
   }
 

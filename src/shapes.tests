@@ -4,9 +4,9 @@ import ./samples { Sketch }
 fn found(conclusions: [Text], goal: Str) -> List<Text> {
   var tree = Tree()
   for conclusion in conclusions { tree.add(conclusion, samples.term(conclusion)) }
-  candidates =
-    tree.candidates(samples.term(goal), conclusions.size) else panic("each is found once at most")
-  conclusions.filter(conclusion => candidates.has(conclusion))
+  names =
+    tree.look_up(samples.term(goal), conclusions.size) else panic("each is found once at most")
+  conclusions.filter(conclusion => names.has(conclusion))
 }
 
 const orders: List<Text> = [
@@ -38,8 +38,8 @@ test "an unknown finds each lemma exactly once, unless that's too many" (
   var tree = Tree()
   names = List.filled_by(conclusions.size, i => "{i}")
   for at, conclusion in conclusions { tree.add(names[at], conclusion.term()) }
-  expect tree.candidates(samples.term("?x"), names.size)?.sorted() == names.sorted()
-  expect names.is_empty() or tree.candidates(samples.term("?x"), names.size - 1) is none
+  expect tree.look_up(samples.term("?x"), names.size)?.sorted() == names.sorted()
+  expect names.is_empty() or tree.look_up(samples.term("?x"), names.size - 1) is none
 }
 
 // The tree is saved and never rebuilt, so a build that filed lemmas another way would miss the old
