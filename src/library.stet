@@ -147,16 +147,14 @@ pub spec fn Library.name_allows(self, kind: CommitKind, name: Str, statement: St
 fn Library.commit_kind(self, name: Str, statement: Statement) -> CommitKind? {
   claim every kind: CommitKind { (result == kind) == @name_allows(kind, name, statement) }
 
-  (has_same_statement, is_assumed) = @lemmas.read(
-    name,
-    lemma => (lemma.statement == statement, lemma.origin is :assumed),
-  ) else return :new_lemma
-  if not has_same_statement { return none }
-  match @standings.state(name) {
+  is_assumed = @lemmas.read(name, lemma => lemma.origin is :assumed) else return :new_lemma
+  kind: CommitKind = match @standings.state(name) {
     :standing if is_assumed => :first_proof
     :suspended => :repair
-    :standing | :withdrawn => none
+    :standing | :withdrawn => return none
   }
+
+  if @lemmas.read(name, lemma => lemma.statement == statement) == true { kind } else { none }
 }
 
 // A proof from these lemmas would make the named one rest on itself.
