@@ -6,14 +6,13 @@ import subprocess
 from contextlib import contextmanager
 from pathlib import Path
 
+from helpers.readme import code_blocks
 from helpers.server import Client, running_server
-
-README = (Path(__file__).parents[1] / "README.md").read_text()
 
 
 def follow_readme(words):
     """Runs the command that has these words, and returns whether it succeeded."""
-    commands = [line for line in README.splitlines() if line.startswith("    ") and words in line]
+    commands = [block for block in code_blocks() if words in block]
     assert len(commands) == 1, f"README.md should have one command with {words!r}"
     return subprocess.run(commands[0], shell=True).returncode == 0
 
